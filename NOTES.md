@@ -1,0 +1,18 @@
+# Notes
+
+## Open questions
+SPEC.md is a short brief, so these were decided here. The owner may want them otherwise.
+- Can any chamber be pumped into any other? No. Each maze has a few one-way pumps, since free
+  pumping would leave little to puzzle over.
+- Does the ball move while the water does? No. It waits until the water has settled, which is the
+  order that SPEC.md gives.
+- What is par? The fewest moves that free the ball.
+
+## Rules that must always hold
+1. No water appears or vanishes, and no chamber holds more than fits.
+2. Connected pools settle by one rule: while any bucket of water can get lower through open gates,
+   the highest such bucket runs to the lowest place that it can reach. A closed gate holds it back.
+3. The ball never passes through a wall, a slope or a closed gate, and no gate closes on it.
+4. The ball only rises while it's under water, only falls while it's dry, and always comes to rest.
+5. Every maze can be solved in par and no fewer, and never without both a rise and a fall.
+6. Only a move that changes something is counted.
