@@ -1,4 +1,11 @@
-const small = [`######*#`, `#A o#/B#`, `#\  1  #`, `######2#`, `####C  #`, `########`].join("\n")
+const small = `
+  ######*#
+  #A o#/B#
+  #\  1  #
+  ######2#
+  ####C  #
+  ########
+  `
 
 test "reads the squares, gates and pumps" {
   found = read_maze(small, "CA AB")

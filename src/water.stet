@@ -1,0 +1,189 @@
+// How water moves. `water` gives the buckets in each chamber, and `is_open` the state of each gate.
+part proofs/water
+
+import ./maze { Chamber, Gate, Height, Maze, Spot }
+
+data Flow { from: Size, to: Size }
+
+// Every chamber has an amount of water that it can hold.
+pub spec fn fits(chambers: [Chamber], water: [Int]) -> Bool {
+  water.size == chambers.size
+    and every at in 0..water.size { 0 <= water[at] < chambers[at].levels.size }
+}
+
+// Water stands above the sill on one side, and a bucket of it would end lower on the other.
+spec fn would_run(maze: Maze, water: [Int], from: Int, to: Int, sill: Int) -> Bool {
+  from != to
+    and 0 <= from < water.size
+    and 0 <= to < water.size
+    and water[from] > 0
+    and maze.chambers[from].levels.get(water[from]) is some(height)
+    and maze.chambers[to].levels.get(water[to] + 1) is some(landing)
+    and height > sill
+    and landing < height
+}
+
+spec fn can_leave(maze: Maze, is_open: [Bool], water: [Int], from: Int) -> Bool {
+  any number, gate in maze.gates {
+    is_open.get(number) == true
+      and (gate.first == from and would_run(maze, water, from, gate.second, gate.sill)
+        or gate.second == from and would_run(maze, water, from, gate.first, gate.sill))
+  }
+}
+
+// No open gate has water on one side that could get lower on the other.
+pub spec fn is_settled(maze: Maze, is_open: [Bool], water: [Int]) -> Bool {
+  every from in 0..water.size { not can_leave(maze, is_open, water, from) }
+}
+
+// All of the chamber's gates are closed.
+pub spec fn is_sealed(maze: Maze, is_open: [Bool], chamber: Int) -> Bool {
+  every number, gate in maze.gates {
+    if gate.first == chamber or gate.second == chamber { is_open.get(number) != true }
+  }
+}
+
+// The one rule: while any bucket can get lower through open gates, the highest such bucket runs to
+// the lowest place that it can reach.
+pub fn settle(maze: Maze, is_open: [Bool], edit water: List<Int>) {
+  proved require fits(maze.chambers, water)
+  claim water.sum() == (old water).sum()
+  claim fits(maze.chambers, water)
+  claim terminates
+  claim is_settled(maze, is_open, water)
+  claim every chamber in 0..water.size {
+    if is_sealed(maze, is_open, chamber) { water[chamber] == (old water)[chamber] }
+  }
+
+  while next_flow(maze, is_open, water) is some(flow) {
+    decreases energy(maze.chambers, water)
+
+    spec before = water
+    water[flow.from] -= 1
+    spec between = water
+    water[flow.to] += 1
+    proof energy_changes(maze.chambers, before, between, flow.from)
+    proof energy_changes(maze.chambers, between, water, flow.to)
+  }
+}
+
+// A tie goes to the chamber whose letter is first.
+fn next_flow(maze: Maze, is_open: [Bool], water: [Int]) -> Flow? {
+  proved require fits(maze.chambers, water)
+  claim if result is some(flow) {
+    is_downhill(maze, is_open, water, flow.from, flow.to)
+  } else {
+    is_settled(maze, is_open, water)
+  }
+
+  var best: Flow? = none
+  for from in 0..water.size {
+    invariant if best is some(flow) {
+      is_downhill(maze, is_open, water, flow.from, flow.to)
+    } else {
+      every earlier in 0..from { not can_leave(maze, is_open, water, earlier) }
+    }
+
+    if best is some(flow) and level(maze, water, from) <= level(maze, water, flow.from) { continue }
+    if lowest_place(maze, is_open, water, from) is some(to) { best = Flow { from, to } }
+  }
+
+  best
+}
+
+// Where the top bucket of a chamber would run to, if it can get any lower.
+fn lowest_place(maze: Maze, is_open: [Bool], water: [Int], from: Size) -> Size? {
+  proved require fits(maze.chambers, water) and from < water.size
+  claim if result is some(to) {
+    is_downhill(maze, is_open, water, from, to)
+  } else {
+    not can_leave(maze, is_open, water, from)
+  }
+
+  if water[from] == 0 { return none }
+
+  reached = reach(maze, is_open, water, from)
+  var lowest: Size? = none, height = level(maze, water, from)
+  for to, chamber in maze.chambers {
+    invariant if lowest is some(found) {
+      is_downhill(maze, is_open, water, from, found) and height < level(maze, water, from)
+    } else {
+      height == level(maze, water, from) and every earlier in 0..to {
+        not (reached[earlier] and would_run(maze, water, from, earlier, -1))
+      }
+    }
+
+    if to == from or not reached[to] { continue }
+    if chamber.levels.get(water[to] + 1) is some(landing) and landing < height {
+      lowest = to
+      height = landing
+    }
+  }
+
+  lowest
+}
+
+// Which chambers the top bucket of `from` can get into. It never climbs above where it started, so
+// there are no siphons, and it only crosses a chamber that's already filled up to the next gate.
+fn reach(maze: Maze, is_open: [Bool], water: [Int], from: Size) -> List<Bool> {
+  proved require fits(maze.chambers, water) and from < water.size
+  claim result.size == water.size
+  claim every number in 0..maze.gates.size {
+    is_followed(maze, is_open, water, from, result, number)
+  }
+
+  claim every to in 0..water.size {
+    if result[to] and to != from {
+      not is_sealed(maze, is_open, to) and not is_sealed(maze, is_open, from)
+    }
+  }
+
+  height = level(maze, water, from)
+  var reached = List.filled(water.size, false)
+  reached[from] = true
+  loop {
+    invariant reached.size == water.size and reached[from]
+    decreases reached.count(is_reached => not is_reached)
+
+    spec before = reached
+    var is_complete = true
+    for number, gate in maze.gates {
+      invariant reached.size == water.size and reached[from]
+      invariant if is_complete {
+        reached == before and every earlier in 0..number {
+          is_followed(maze, is_open, water, from, reached, earlier)
+        }
+      } else {
+        reached.count(is_reached => not is_reached) < before.count(is_reached => not is_reached)
+      }
+
+      if not is_open[number] or height <= gate.sill { continue }
+      if reached[gate.first] == reached[gate.second] { continue }
+      (near, far) = if reached[gate.first] {
+        (gate.first, gate.second)
+      } else {
+        (gate.second, gate.first)
+      }
+
+      if is_filled_to(maze, water, near, gate.sill) {
+        reached[far] = true
+        is_complete = false
+      }
+    }
+
+    if is_complete { return reached }
+  }
+}
+
+pub fn level(maze: Maze, water: [Int], chamber: Size) -> Height {
+  maze.chambers[chamber].levels[water[chamber]]
+}
+
+pub fn is_full(maze: Maze, water: [Int], chamber: Size) -> Bool {
+  water[chamber] == maze.chambers[chamber].capacity()
+}
+
+// A full chamber is filled up to a hatch in its ceiling, though the sill is a square higher.
+fn is_filled_to(maze: Maze, water: [Int], chamber: Size, height: Height) -> Bool {
+  level(maze, water, chamber) >= height or is_full(maze, water, chamber)
+}

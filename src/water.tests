@@ -1,0 +1,106 @@
+import ./picture
+
+fn settled(text: Str, is_open: [Bool], start: [Int]) -> List<Int> {
+  var water = copy start
+  settle(picture.read_maze(text, ""), is_open, edit water)
+  water
+}
+
+const wide_and_narrow = `
+  #######
+  #A  #B#
+  #   # #
+  #   # #
+  #   1 #
+  #######
+  `
+
+test "joined pools find one level, whichever side the water is on" {
+  in_a = each(4..=8)
+  expect settled(wide_and_narrow, [true], [in_a, 8 - in_a]) == [6, 2]
+}
+
+test "a closed gate holds water back" {
+  expect settled(wide_and_narrow, [false], [12, 0]) == [12, 0]
+}
+
+test "a bucket stays put if it would end no lower" {
+  expect settled(wide_and_narrow, [true], [3, 0]) == [3, 0]
+  expect settled(wide_and_narrow, [true], [2, 1]) == [2, 1]
+}
+
+const weirs = `
+  ##########
+  #A #######
+  #  #######
+  #  1B 2C #
+  #  #  #  #
+  #  #  #  #
+  #######  #
+  ##########
+  `
+
+test "water spills only down to the sill, and fills one basin before it runs on to a deeper one" {
+  expect settled(weirs, [true, true], [7, 0, 0]) == [4, 3, 0]
+  expect settled(weirs, [true, true], [10, 0, 0]) == [4, 4, 2]
+}
+
+const u_bend = `
+  #######
+  #A###C#
+  # ### #
+  # ### #
+  # ### #
+  #1###2#
+  #B    #
+  #######
+  `
+
+test "water is pushed up through a full chamber, but not through one that has room" {
+  expect settled(u_bend, [true, true], [4, 5, 0]) == [2, 5, 2]
+  expect settled(u_bend, [true, true], [4, 3, 0]) == [1, 5, 1]
+  expect settled(u_bend, [true, true], [4, 0, 0]) == [0, 4, 0]
+}
+
+const arch = `
+  #######
+  #B    #
+  #1###2#
+  #A###C#
+  # ### #
+  # ### #
+  #######
+  `
+
+test "water doesn't siphon over an arch" {
+  expect settled(arch, [true, true], [3, 0, 0]) == [3, 0, 0]
+}
+
+const fork = `
+  #######
+  #A    #
+  #1###2#
+  #B###C#
+  # ### #
+  ##### #
+  #######
+  `
+
+test "falling water takes the lowest place, and the first letter in a tie" {
+  expect settled(fork, [true, true], [1, 0, 0]) == [0, 0, 1]
+  expect settled(fork, [true, true], [2, 0, 0]) == [0, 1, 1]
+}
+
+const two_tanks = `
+  #######
+  #####C#
+  #B### #
+  #1###2#
+  #A    #
+  #######
+  `
+
+test "the highest water runs first, and the first letter in a tie" {
+  expect settled(two_tanks, [true, true], [4, 1, 2]) == [5, 1, 1]
+  expect settled(two_tanks, [true, true], [4, 1, 1]) == [5, 0, 1]
+}
