@@ -48,6 +48,7 @@ pub fn Maze.tile(self, spot: Spot) -> Tile {
 pub fn floor_height(row: Int, row_count: Int) -> Height { (row_count - 1 - row) * row_height }
 
 pub fn Maze.floor_of(self, spot: Spot) -> Height { floor_height(spot.row, @tiles.size) }
+pub fn Maze.ceiling_of(self, spot: Spot) -> Height { @floor_of(spot) + row_height }
 
 // Players know chambers as A, B, C and so on, and gates as 1, 2, 3.
 pub fn chamber_name(chamber: Size) -> Char { Char('A' + u8(chamber)) }
