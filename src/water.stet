@@ -1,7 +1,7 @@
 // How water moves. `water` gives the buckets in each chamber, and `is_open` the state of each gate.
 part proofs/water
 
-import ./maze { Chamber, Gate, Height, Maze, Spot }
+import ./maze { Chamber, Gate, Height, Maze, Pump }
 
 data Flow { from: Size, to: Size }
 
@@ -64,6 +64,34 @@ pub fn settle(maze: Maze, is_open: [Bool], edit water: List<Int>) {
     water[flow.to] += 1
     proof energy_changes(maze.chambers, before, between, flow.from)
     proof energy_changes(maze.chambers, between, water, flow.to)
+  }
+}
+
+// A pump moves a bucket at a time, and the water settles after each. It stops when its source is
+// dry or its target is full. Water that runs back through open gates could keep it going forever,
+// so it also stops when it has moved as many buckets as the whole maze has.
+pub fn run_pump(maze: Maze, is_open: [Bool], pump: Pump, edit water: List<Int>) {
+  proved require fits(maze.chambers, water) and is_settled(maze, is_open, water)
+  claim water.sum() == (old water).sum()
+  claim fits(maze.chambers, water) and is_settled(maze, is_open, water)
+  claim every chamber in 0..water.size {
+    if is_sealed(maze, is_open, chamber) and chamber != pump.from and chamber != pump.to {
+      water[chamber] == (old water)[chamber]
+    }
+  }
+
+  claim terminates
+
+  total = water.sum()
+  for _ in 0..total {
+    if water[pump.from] == 0 or is_full(maze, water, pump.to) { return }
+    before = copy water
+    water[pump.from] -= 1
+    water[pump.to] += 1
+    settle(maze, is_open, edit water)
+
+    // If this bucket ran straight back, so would all the rest.
+    if water == before { return }
   }
 }
 

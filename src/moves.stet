@@ -1,0 +1,85 @@
+// One move: the player acts, the water settles, and then the ball goes where it will.
+import ./ball { Direction, State }
+import ./maze { Maze, Pump, Spot }
+import ./water
+
+pub type Action = open(gate: Size) | close(gate: Size) | pump(Pump)
+
+pub type Refusal =
+  | no_such_gate
+  | no_such_pump
+  | already_open
+  | already_closed
+  | ball_in_gate
+  | source_dry(chamber: Size)
+  | target_full(chamber: Size)
+  | runs_back
+
+// `path` begins where the ball was, and ends where it is in `state`.
+pub data Move { state: State, path: List<Spot> }
+
+// The water fits and has settled, and the ball isn't inside anything solid.
+pub spec fn is_sound(maze: Maze, state: State) -> Bool {
+  water.fits(maze.chambers, state.water)
+    and water.is_settled(maze, state.is_open, state.water)
+    and ball.is_passable(maze, state.is_open, state.ball)
+}
+
+pub fn act(maze: Maze, before: State, action: Action) -> Move {
+  proved require is_sound(maze, before)
+  claim if succeeds { is_sound(maze, result.state) }
+  claim if succeeds { result.state.water.sum() == before.water.sum() }
+  claim if succeeds {
+    ball.is_fair_path(maze, State { ..result.state, ball: before.ball }, result.path)
+      and result.path.last() == result.state.ball
+  }
+
+  claim if succeeds { result.state != before }
+  claim terminates
+
+  var state = before
+  match action {
+    :open(gate) => set_gate(maze, edit state, gate, true)
+    :close(gate) => set_gate(maze, edit state, gate, false)
+    :pump(pump) => work_pump(maze, edit state, pump)
+  }
+
+  path = ball.trace_path(maze, state)
+  state.ball = path[path.size - 1]
+  Move { state, path }
+}
+
+fn set_gate(maze: Maze, edit state: State, gate: Size, is_open: Bool) {
+  proved require is_sound(maze, state)
+
+  was_open = state.is_open.get(gate) else fail Refusal.no_such_gate
+  if was_open and is_open { fail Refusal.already_open }
+  if not was_open and not is_open { fail Refusal.already_closed }
+  if maze.tile(state.ball) == :gate(gate) { fail Refusal.ball_in_gate }
+
+  state.is_open[gate] = is_open
+  water.settle(maze, state.is_open, edit state.water)
+}
+
+fn work_pump(maze: Maze, edit state: State, pump: Pump) {
+  proved require is_sound(maze, state)
+
+  if not maze.pumps.has(pump) { fail Refusal.no_such_pump }
+  if state.water[pump.from] == 0 { fail Refusal.source_dry(pump.from) }
+  if water.is_full(maze, state.water, pump.to) { fail Refusal.target_full(pump.to) }
+
+  before = copy state.water
+  water.run_pump(maze, state.is_open, pump, edit state.water)
+  if state.water == before { fail Refusal.runs_back }
+}
+
+pub fn is_out(maze: Maze, state: State) -> Bool { maze.tile(state.ball) is :exit }
+
+// Whether the ball rose, or fell, at any point in the move.
+pub fn Move.goes(self, direction: Direction) -> Bool {
+  for at in 1..@path.size {
+    if @path[at].row - @path[at - 1].row == direction.rows { return true }
+  }
+
+  false
+}
