@@ -25,6 +25,32 @@ pub spec fn is_sound(maze: Maze, state: State) -> Bool {
     and ball.is_passable(maze, state.is_open, state.ball)
 }
 
+// The action names a gate or a pump that exists.
+pub spec fn is_on_offer(maze: Maze, state: State, action: Action) -> Bool {
+  match action {
+    :open(gate) | :close(gate) => gate < state.is_open.size
+    :pump(pump) => maze.pumps.has(pump)
+  }
+}
+
+pub fn all_actions(maze: Maze, state: State) -> List<Action> {
+  claim every action: Action {
+    if is_on_offer(maze, state, action) { result.has(action) }
+  }
+
+  var actions = List<Action>()
+  for gate in 0..state.is_open.size {
+    invariant every earlier in 0..gate {
+      actions.has(:open(earlier)) and actions.has(:close(earlier))
+    }
+
+    actions.push(:open(gate))
+    actions.push(:close(gate))
+  }
+
+  actions + maze.pumps.map(pump => Action.pump(pump))
+}
+
 pub fn act(maze: Maze, before: State, action: Action) -> Move {
   proved require is_sound(maze, before)
   claim if succeeds { is_sound(maze, result.state) }
@@ -35,6 +61,7 @@ pub fn act(maze: Maze, before: State, action: Action) -> Move {
   }
 
   claim if succeeds { result.state != before }
+  claim if succeeds { is_on_offer(maze, before, action) }
   claim terminates
 
   var state = before
@@ -75,10 +102,22 @@ fn work_pump(maze: Maze, edit state: State, pump: Pump) {
 
 pub fn is_out(maze: Maze, state: State) -> Bool { maze.tile(state.ball) is :exit }
 
-// Whether the ball rose, or fell, at any point in the move.
+// The ball rose, or fell, at some point in the move.
+pub spec fn has_gone(move: Move, direction: Direction) -> Bool {
+  any at in 1..move.path.size {
+    if direction is :up {
+      move.path[at].row < move.path[at - 1].row
+    } else {
+      move.path[at].row > move.path[at - 1].row
+    }
+  }
+}
+
 pub fn Move.goes(self, direction: Direction) -> Bool {
+  claim result == has_gone(self, direction)
+
   for at in 1..@path.size {
-    if @path[at].row - @path[at - 1].row == direction.rows { return true }
+    if (@path[at].row - @path[at - 1].row).sign() == direction.rows { return true }
   }
 
   false

@@ -1,0 +1,48 @@
+import ./maze { Pump }
+import ./picture
+
+// The ball has to drop into B and roll to the right before it can rise. A holds 2 buckets, B holds
+// 7, C holds 1 and D holds 6.
+const dip = `
+  ######*########
+  #oA###C#D     #
+  #1####2########
+  # B    ########
+  #\\\\\ ########
+  ###############
+  `
+
+fn start(buckets: [Int]) -> State {
+  State { ball: picture.find_ball(dip), water: buckets, is_open: [false, false] }
+}
+
+test "finds the escape, and none where there's too little water or a fall is banned" {
+  walls = picture.read_maze(dip, "DB")
+  expect shortest_escape(walls, start([2, 0, 1, 6]))
+    == [:open(0), :close(0), :pump(Pump { from: 3, to: 1 }), :open(1)]
+  expect shortest_escape(walls, start([2, 0, 1, 3])) is none
+  expect shortest_escape(walls, start([2, 0, 1, 6]), each(Direction.all)) is none
+}
+
+// Tries every sequence of moves, and remembers nothing.
+fn escapes_within(walls: Maze, state: State, limit: Int) -> Bool {
+  if moves.is_out(walls, state) { return true }
+  limit > 0 and moves.all_actions(walls, state).any(action => {
+    move = moves.act(walls, state, action) catch _ { return false }
+    escapes_within(walls, move.state, limit - 1)
+  })
+}
+
+test "the escape works, and no shorter one does" {
+  walls = picture.read_maze(dip, each("DB", "DB BD AC", "DA BC", "BD DC"))
+  first = start([2, each(0..=7), each(0, 1), each(0, 3, 6)])
+  actions = shortest_escape(walls, first) else {
+    expect not escapes_within(walls, first, 6)
+    return
+  }
+
+  var state = first
+  for action in actions { state = moves.act(walls, state, action).state }
+  expect moves.is_out(walls, state)
+  expect not escapes_within(walls, first, actions.size - 1)
+}
