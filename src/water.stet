@@ -203,6 +203,17 @@ fn reach(maze: Maze, is_open: [Bool], water: [Int], from: Size) -> List<Bool> {
   }
 }
 
+pub fn has_room_for(maze: Maze, water: [Int]) -> Bool {
+  claim result == fits(maze.chambers, water)
+
+  if water.size != maze.chambers.size { return false }
+  for at, chamber in maze.chambers {
+    if not 0 <= water[at] <= chamber.capacity() { return false }
+  }
+
+  true
+}
+
 pub fn level(maze: Maze, water: [Int], chamber: Size) -> Height {
   maze.chambers[chamber].levels[water[chamber]]
 }

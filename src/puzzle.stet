@@ -1,0 +1,56 @@
+// A puzzle is a maze and its starting state, once they've passed the check.
+import ./ball { Direction, State }
+import ./maze { Maze }
+import ./moves
+import ./picture
+import ./search
+import ./water
+
+pub data Design {
+  name: Str,
+  tip: Str,
+  picture: Str,
+  water: List<Int>,  // the buckets in A, B, C and so on
+  pumps: Str,
+  par: Int,
+}
+
+pub type Flaw =
+  | water_does_not_fit
+  | ball_not_submerged
+  | ball_not_trapped
+  | no_escape
+  | wrong_par(fewest_moves: Int)
+  | escapes_without_going(Direction)
+
+pub type Puzzle { pub readonly maze: Maze, pub readonly start: State, pub readonly par: Int }
+  claim moves.is_sound(@maze, @start)
+
+  // Every way out takes both a rise and a fall.
+  claim search.is_trapped(@maze, @start, Direction.up)
+  claim search.is_trapped(@maze, @start, Direction.down)
+
+// All the gates begin closed.
+pub fn Puzzle.new(design: Design) -> Puzzle {
+  maze = picture.read_maze(design.picture, design.pumps)
+  start = State {
+    ball: picture.find_ball(design.picture),
+    water: design.water,
+    is_open: List.filled(maze.gates.size, false),
+  }
+
+  if not water.has_room_for(maze, start.water) { fail Flaw.water_does_not_fit }
+  if maze.tile(start.ball) is not :room(_) or not ball.is_submerged(maze, start, start.ball) {
+    fail Flaw.ball_not_submerged
+  }
+
+  if ball.trace_path(maze, start).size > 1 { fail Flaw.ball_not_trapped }
+  escape = search.shortest_escape(maze, start) else fail Flaw.no_escape
+  if escape.size != design.par { fail Flaw.wrong_par(escape.size) }
+  if search.shortest_escape(maze, start, :up) is not none { fail Flaw.escapes_without_going(:up) }
+  if search.shortest_escape(maze, start, :down) is not none {
+    fail Flaw.escapes_without_going(:down)
+  }
+
+  Puzzle { maze, start, par: design.par }
+}
