@@ -1,0 +1,106 @@
+import ./maze { Maze, Spot }
+import ./picture
+import ./puzzle { Puzzle }
+import ./water
+
+test "every maze passes the check" {
+  set_time_limit(120s)
+  design = all[each(0..all.size)]
+  expect Puzzle(design).par == design.par
+}
+
+// What follows is a slow model of the water's rule. It works from the squares, in exact fractions.
+data Fraction { top: Int, bottom: Int }
+
+fn Fraction.is_below(self, other: Fraction) -> Bool { @top * other.bottom < other.top * @bottom }
+
+// The height of a chamber's surface in rows, or none if it can't hold that much.
+fn surface(walls: Maze, chamber: Size, buckets: Int) -> Fraction? {
+  var left = buckets
+  for rows_below, row in walls.tiles.reversed() {
+    width = row.count(tile => tile == :room(chamber))
+    if width > 0 and left <= width {
+      return Fraction { top: rows_below * width + left, bottom: width }
+    }
+
+    left -= width
+  }
+
+  none
+}
+
+// The chambers that a bucket at this height can get to, beginning in the last chamber of `route`.
+fn places(
+  walls: Maze,
+  is_open: [Bool],
+  pools: [Int],
+  height: Fraction,
+  route: [Size],
+) -> List<Size> {
+  here = route[route.size - 1]
+  var found: List<Size> = [here]
+  for number, gate in walls.gates {
+    there = if gate.first == here { gate.second } else { gate.first }
+    if not is_open[number] or (gate.first != here and gate.second != here) or route.has(there) {
+      continue
+    }
+
+    sill = Fraction {
+      top: walls.tiles.size - gate.spot.row - if gate.kind is :door { 1 } else { 0 },
+      bottom: 1,
+    }
+
+    has_room_below_sill =
+      surface(walls, here, pools[here] + 1) is some(next) and not sill.is_below(next)
+    if sill.is_below(height) and not has_room_below_sill {
+      found.extend(places(walls, is_open, pools, height, route + [there]))
+    }
+  }
+
+  found
+}
+
+data Run { from: Size, to: Size, height: Fraction, landing: Fraction }
+
+fn Run.goes_before(self, other: Run) -> Bool {
+  if other.height.is_below(@height) { return true }
+  @from == other.from and @landing.is_below(other.landing)
+}
+
+fn model_settle(walls: Maze, is_open: [Bool], start: [Int]) -> List<Int> {
+  var pools = copy start
+  loop {
+    var first: Run? = none
+    for from in 0..pools.size {
+      height = surface(walls, from, pools[from]) else panic("the water fits")
+      for to in places(walls, is_open, pools, height, [from]).sorted() {
+        landing = surface(walls, to, pools[to] + 1) else continue
+        run = Run { from, to, height, landing }
+        if pools[from] == 0 or not landing.is_below(height) { continue }
+        if first is not some(other) or run.goes_before(other) { first = run }
+      }
+    }
+
+    run = first else return pools
+    pools[run.from] -= 1
+    pools[run.to] += 1
+  }
+}
+
+test "water settles as the model says, in every maze" (
+  amounts: [u8; 5],
+  gates: [Bool; 4],
+  choice: u8,
+) {
+  design = all[Int(choice) % all.size]
+  walls = picture.read_maze(design.picture, design.pumps)
+  is_open = gates[..walls.gates.size]
+  start = List.filled_by(
+    walls.chambers.size,
+    at => Int(amounts[at]) % (walls.chambers[at].capacity() + 1),
+  )
+
+  var pools = copy start
+  water.settle(walls, is_open, edit pools)
+  expect pools == model_settle(walls, is_open, start)
+}
