@@ -1,0 +1,91 @@
+// Draws a maze from the side, three characters to a square, with the ball's last path.
+import ./ball { State }
+import ./maze { Maze, Spot, chamber_name, gate_name }
+import ./water
+
+// `path` ends where the ball is.
+pub fn draw(maze: Maze, state: State, path: [Spot]) -> List<Text> {
+  labels = List.filled_by(maze.chambers.size, chamber => label_spot(maze, chamber, path))
+  List.filled_by(maze.tiles.size, row => {
+    var line = ""
+    for column in 0..maze.tiles[row].size {
+      line.add(square(maze, state, path, labels, Spot { row, column }))
+    }
+
+    line
+  })
+}
+
+fn square(maze: Maze, state: State, path: [Spot], labels: [Spot], spot: Spot) -> Text {
+  if spot == state.ball { return "(o)" }
+
+  match maze.tile(spot) {
+    :wall => "███"
+    :slope(:right) => "///"
+    :slope(:left) => `\\\`
+    :exit => "OUT"
+    :gate(gate) if state.is_open[gate] => ":{gate_name(gate)}:"
+    :gate(gate) => "[{gate_name(gate)}]"
+    :room(chamber) => {
+      fill = filling(maze, state, chamber, spot)
+      mark = if spot == labels[chamber] {
+        chamber_name(chamber)
+      } else {
+        arrow(path, spot) else fill
+      }
+
+      "{fill}{mark}{fill}"
+    }
+  }
+}
+
+fn filling(maze: Maze, state: State, chamber: Size, spot: Spot) -> Char {
+  if ball.is_submerged(maze, state, spot) {
+    '~'
+  } else if water.level(maze, state.water, chamber) > maze.floor_of(spot) {
+    '_'
+  } else {
+    ' '
+  }
+}
+
+// The way that the ball left this square.
+fn arrow(path: [Spot], spot: Spot) -> Char? {
+  next = try path.get(try path.find(spot) + 1)
+  if next.row != spot.row {
+    if next.row < spot.row { '^' } else { 'v' }
+  } else {
+    if next.column < spot.column { '<' } else { '>' }
+  }
+}
+
+// A chamber's letter steps aside for the ball and its path, if there's room.
+fn label_spot(maze: Maze, chamber: Size, path: [Spot]) -> Spot {
+  usual = maze.chambers[chamber].label
+  if not path.has(usual) { return usual }
+
+  for row, tiles in maze.tiles {
+    for column, tile in tiles {
+      spot = Spot { row, column }
+      if tile == :room(chamber) and not path.has(spot) { return spot }
+    }
+  }
+
+  path.first_where(spot => maze.tile(spot) == :room(chamber)) else usual
+}
+
+// The lines that go under the picture.
+pub fn gauges(maze: Maze, state: State) -> List<Text> {
+  pools = List.filled_by(maze.chambers.size, chamber => {
+    "{chamber_name(chamber)} {state.water[chamber]}/{maze.chambers[chamber].capacity()}"
+  })
+
+  gates = List.filled_by(maze.gates.size, gate => {
+    position = if state.is_open[gate] { "open" } else { "closed" }
+    "{gate_name(gate)} {position}"
+  })
+
+  pumps = maze.pumps.map(pump => "{chamber_name(pump.from)} to {chamber_name(pump.to)}")
+
+  ["Water  {pools.join("   ")}", "Gates  {gates.join("   ")}", "Pumps  {pumps.join("   ")}"]
+}
