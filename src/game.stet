@@ -1,0 +1,65 @@
+// One attempt at a puzzle: the moves so far, which can be taken back.
+import ./ball { State }
+import ./maze { Spot }
+import ./moves { Action }
+import ./puzzle { Puzzle }
+import ./search
+
+pub type AlreadyOut {}
+
+spec fn belongs(puzzle: Puzzle, state: State) -> Bool {
+  moves.is_sound(puzzle.maze, state) and state.water.sum() == puzzle.start.water.sum()
+}
+
+// `past` has the state before each move, and `path` is the way that the ball came in the last one.
+pub type Game {
+  pub readonly puzzle: Puzzle,
+  pub readonly state: State,
+  pub readonly past: List<State>,
+  pub readonly path: List<Spot>,
+}
+  // Whatever the player does, the maze has all the water that it began with, and the ball isn't
+  // inside anything solid.
+  claim belongs(@puzzle, @state)
+  claim every earlier in @past { belongs(@puzzle, earlier) }
+
+pub fn Game.new(puzzle: Puzzle) -> Game {
+  Game { puzzle, state: puzzle.start, past: [], path: [puzzle.start.ball] }
+}
+
+pub fn Game.move_count(self) -> Size { @past.size }
+
+pub fn Game.is_won(self) -> Bool { moves.is_out(@puzzle.maze, @state) }
+
+pub fn Game.play(edit self, action: Action) {
+  claim if fails { self == old self }
+  claim if succeeds { @past == old @past + [old @state] and @state != old @state }
+  claim if succeeds {
+    ball.is_fair_path(@puzzle.maze, State { ..@state, ball: (old @state).ball }, @path)
+      and @path.last() == @state.ball
+  }
+
+  if @is_won() { fail AlreadyOut {} }
+  move = moves.act(@puzzle.maze, @state, action)
+  @past.push(@state)
+  @state = move.state
+  @path = move.path
+}
+
+// Returns false if there's no move to take back.
+pub fn Game.undo(edit self) -> Bool {
+  claim result == not (old @past).is_empty()
+  claim if result { old @past == @past + [@state] } else { self == old self }
+
+  @state = @past.pop() else return false
+  @path = [@state.ball]
+  true
+}
+
+// The fewest moves that would free the ball from here, or none if nothing would.
+pub fn Game.way_out(self) -> List<Action>? {
+  claim if result is none { search.is_trapped(@puzzle.maze, @state, none) }
+
+  if @is_won() { return [] }
+  search.shortest_escape(@puzzle.maze, @state)
+}
