@@ -23,8 +23,9 @@ pub type Game {
   claim belongs(@puzzle, @state)
   claim every earlier in @past { belongs(@puzzle, earlier) }
 
-pub fn Game.new(puzzle: Puzzle) -> Game {
-  Game { puzzle, state: puzzle.start, past: [], path: [puzzle.start.ball] }
+pub fn Game.new(take puzzle: Puzzle) -> Game {
+  state = copy puzzle.start
+  Game { puzzle, path: [state.ball], state, past: [] }
 }
 
 pub fn Game.move_count(self) -> Size { @past.size }

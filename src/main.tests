@@ -1,0 +1,95 @@
+// These tests run the real main on a simulated machine.
+import server/scenarios { becomes_true, run_command, start_command }
+
+fn with_game(scene: fn()) { scenarios.run(main, autostart: false, scene) }
+
+// All that the game prints, for lines that are given here with commas between them.
+fn transcript(typed: Str, arguments: Str = "") -> Text {
+  ran = run_command(arguments, input: typed.replace(",", "\n"))
+  expect ran.exit_code == 0 and ran.stderr == ""
+  ran.stdout
+}
+
+fn last_line(typed: Str) -> Text {
+  transcript(typed).lines().last() else panic("it always prints")
+}
+
+test "a move is followed by the whole maze, the count and what happened" with scenarios {
+  with_game(() => {
+    expect transcript("open 1").ends_with(`
+
+      Maze 1 of 7: The Shallow End
+      ███████████████████████████████████████OUT███
+      ███~C~~~~~~~~~~~~~~~~~~~~~~~~~██████/// B ███
+      ███~~~~~~~~~~~~~~~~~~~~~~~~~~~███///      ███
+      ██████████████████████████████///         ███
+      ███ A     v       ████████████            ███
+      ███\\\    v       ████████████            ███
+      ██████\\\_>__>__>__>__>__>_:1:(o)_________███
+      █████████\\\\\\\\\\\\\\\\\\\\\~~~~~~~~~~~~███
+      ██████████████████████████████~~~~~~~~~~~~███
+      ██████████████████████████████~~~~~~~~~~~~███
+      █████████████████████████████████████████████
+      Water  A 2/15   B 13/30   C 18/18
+      Gates  1 open
+      Pumps  C to B
+      Moves  1, par 3
+      Gate 1 opens. A loses 13 and B gains 13.
+      The ball falls 2 and rolls 7 right. It's afloat in B.
+
+      `)
+  })
+}
+
+test "a win is scored against par, and mistakes and undone moves don't count" with scenarios {
+  with_game(() => {
+    on_par = "The ball is free in 3 moves, right on par! Type `next` to go on."
+    expect last_line("open 1,close 1,pump C B") == on_par
+    expect last_line("swim,2,bc,1,open 1,cb,undo,look,hint,1,cb") == on_par
+    expect last_line("1,1,1,restart,1,1,cb") == on_par
+    expect last_line("1,1,1,1,cb")
+      == "The ball is free in 5 moves, 2 over par! Type `next` to go on."
+  })
+}
+
+test "what can't be done is explained" with scenarios {
+  with_game(() => {
+    expect last_line("swim") == "That isn't a command. Type `help` to see them."
+    expect last_line("9") == "This maze has no such gate."
+    expect last_line("zy") == "This maze has no such pump. Each pump only runs one way."
+    expect last_line("cb,cb") == "There's no water in C to pump."
+    expect last_line("undo") == "There's no move to take back."
+    expect last_line("maze 8") == "The mazes go from 1 to 7."
+    expect last_line("maze 7,next") == "This is the last maze. Type `mazes` to see them all."
+    expect last_line("1,1,cb,1") == "The ball is already out. Type `next`, `restart` or `undo`."
+  })
+}
+
+test "a hint gives the next move, or says that there's none" with scenarios {
+  with_game(() => {
+    expect last_line("hint") == "Try `open 1`. The ball can be out in 3 moves."
+    expect last_line("1,1,hint") == "Try `pump C B`. The ball can be out in 1 move."
+    expect last_line("1,cb,hint") == "There's no way out from here. Type `undo` or `restart`."
+    expect last_line("1,1,cb,hint") == "The ball is already out. Type `next`, `restart` or `undo`."
+  })
+}
+
+test "the list of mazes keeps the best score" with scenarios {
+  with_game(() => {
+    expect transcript("1,1,cb,restart,1,1,1,1,cb,next,mazes").contains(
+      "\n  1  The Shallow End    par  3   3 moves, right on par\n> 2  The U-Bend         par  6\n"
+    )
+  })
+}
+
+test "the command line can choose the first maze" with scenarios {
+  with_game(() => {
+    expect transcript("", "--maze 3").contains("Maze 3 of 7: Turn of the Tide")
+    expect run_command("--maze 0").exit_code == 2
+    expect run_command("--maze 8").exit_code == 2
+  })
+}
+
+test "nothing is read after quit" with scenarios {
+  with_game(() => { expect last_line("quit,1") == "Mind the wet floor." })
+}

@@ -1,0 +1,37 @@
+// The text that never changes.
+
+pub const welcome = """
+  LET THE BEACH BALL UP
+  The ball (o) is trapped under water, and you can't touch it. Open gates and
+  run pumps until it floats OUT. Type `help` for the commands, or `rules`.
+  """
+
+pub const help = """
+  open 1, close 1   work a gate, or just type 1
+  pump A B          pump chamber A into B, or just type ab
+  undo, restart     take back a move, or all of them
+  hint              get the next move of a shortest way out
+  look              draw the maze again
+  mazes             list the mazes and your scores
+  maze 3, next      go to another maze
+  rules             see how the water and the ball move
+  quit              leave the pool
+  """
+
+pub const rules = `
+  (o) ball   [1] closed gate   :1: open gate   /// slope   ^ v < > its path
+  ~~~ a full row of water      ___ a partly filled row
+
+  Water   A square holds one bucket, and a chamber fills from the bottom up.
+          While any bucket can get lower through open gates, the highest such
+          bucket runs to the lowest place it can reach. It never climbs above
+          where it began, and only crosses a chamber that's filled to the next
+          gate. So joined pools find one level. No water is ever lost.
+  Pumps   A pump runs one way, until its source is dry or its target is full.
+  Ball    Once the water has settled, the ball rises if it's in a full row, and
+          otherwise falls until it lands or floats. A slope above a rising ball
+          sends it to the high side, and one below a falling ball sends it to
+          the low side. Flat ceilings, flat floors and closed gates stop it.
+  Par     Each gate or pump that you work is a move. Par is the fewest that can
+          free the ball, and every maze takes both a fall and a rise.
+  `

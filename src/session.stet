@@ -1,0 +1,120 @@
+// A sitting at the game, which answers each line that the player types with some lines of its own.
+import ./command { Word }
+import ./designs
+import ./draw
+import ./game { Game }
+import ./moves { Action }
+import ./pages
+import ./puzzle { Puzzle }
+import ./story
+
+// `best` has the fewest moves in which each maze has been solved.
+pub type Session { index: Size, game: Game, best: List<Size?>, pub readonly has_quit: Bool = false }
+
+pub fn Session.new(index: Size) -> Session {
+  Session { index, game: new_game(index), best: List.filled(designs.all.size, none) }
+}
+
+fn new_game(index: Size) -> Game {
+  design = designs.all[index]
+  Game(Puzzle(design) catch e { panic("{design.name} fails its check: {e}") })
+}
+
+pub fn Session.greeting(self) -> Text { "{pages.welcome}\n{@introduction()}" }
+
+pub fn Session.answer(edit self, line: Str) -> Text {
+  match command.parse(line) else return "That isn't a command. Type `help` to see them." {
+    :act(action) => @play(action)
+    :flip(gate) =>
+      @play(if @game.state.is_open.get(gate) == true { :close(gate) } else { :open(gate) })
+    :go_to(index) => @go_to(index)
+    :word(:undo) => if @game.undo() {
+      @scene("You take back a move.")
+    } else {
+      "There's no move to take back."
+    }
+    :word(:restart) => {
+      @game = Game(@game.puzzle)
+      @introduction()
+    }
+    :word(:hint) => @hint()
+    :word(:look) => @introduction()
+    :word(:next) => if @index + 1 < designs.all.size {
+      @go_to(@index + 1)
+    } else {
+      "This is the last maze. Type `mazes` to see them all."
+    }
+    :word(:mazes) => @scorecard()
+    :word(:rules) => pages.rules
+    :word(:help) => pages.help
+    :word(:quit) => {
+      @has_quit = true
+      "Mind the wet floor."
+    }
+  }
+}
+
+const already_out = "The ball is already out. Type `next`, `restart` or `undo`."
+
+fn Session.play(edit self, action: Action) -> Text {
+  before = @game.state
+  @game.play(action) catch e {
+    return match e {
+      moves.Refusal(refusal) => story.tell_refusal(refusal)
+      game.AlreadyOut(_) => already_out
+    }
+  }
+
+  water = story.tell_water(action, before, @game.state)
+  ball = story.tell_ball(@game.puzzle.maze, @game.state, @game.path)
+  if not @game.is_won() { return @scene("{water}\n{ball}") }
+
+  count = @game.move_count()
+  @best[@index] = min(count, @best[@index] else count)
+  score = story.tell_score(count, @game.puzzle.par)
+  @scene("{water}\n{ball}\nThe ball is free in {score}! {@invitation()}")
+}
+
+fn Session.invitation(self) -> Text {
+  if @best.all(score => score is not none) { return "You've solved every maze." }
+  if @index + 1 < designs.all.size { "Type `next` to go on." } else { "Type `mazes` for the rest." }
+}
+
+fn Session.go_to(edit self, index: Size) -> Text {
+  if index >= designs.all.size { return "The mazes go from 1 to {designs.all.size}." }
+  @game = new_game(index)
+  @index = index
+  @introduction()
+}
+
+fn Session.hint(self) -> Text {
+  way = @game.way_out() else return "There's no way out from here. Type `undo` or `restart`."
+  first = way.first() else return already_out
+  "Try `{command.spell(first)}`. The ball can be out in {way.size.with_noun("move", "moves")}."
+}
+
+fn Session.scorecard(self) -> Text {
+  List
+    .filled_by(designs.all.size, index => {
+      design = designs.all[index]
+      pointer = if index == @index { ">" } else { " " }
+      entry = "{pointer} {index + 1}  {design.name.pad_end(18)} par {"{design.par}".pad_start(2)}"
+      if @best[index] is some(count) {
+        "{entry}   {story.tell_score(count, design.par)}"
+      } else {
+        entry
+      }
+    })
+    .join("\n")
+}
+
+fn Session.introduction(self) -> Text { @scene(designs.all[@index].tip) }
+
+// The whole maze, with a caption below it.
+fn Session.scene(self, caption: Str) -> Text {
+  maze = @game.puzzle.maze
+  title = "Maze {@index + 1} of {designs.all.size}: {designs.all[@index].name}"
+  count = "Moves  {@game.move_count()}, par {@game.puzzle.par}"
+  picture = draw.draw(maze, @game.state, @game.path).join("\n")
+  "\n{title}\n{picture}\n{draw.gauges(maze, @game.state).join("\n")}\n{count}\n{caption}"
+}
