@@ -4,21 +4,21 @@ import ./puzzle { Design }
 pub const all: List<Design> = [
   Design {
     name: "The Shallow End",
-    tip: "Drain the ball's chamber, and it rolls downhill. Then flood it up to the way out.",
+    tip: "Try `open 1`, and watch the ball. Then find it enough water to float out.",
     picture: `
       #############*#
       #C        ##/B#
       #         #/  #
       ##########/   #
-      #A o  ####    #
-      #\    ####    #
-      ##\      1    #
+      #Ao  #####    #
+      #\\  #####    #
+      ###      1    #
       ###\\\\\\\    #
       ##########    #
       ##########    #
       ###############
       `,
-    water: [15, 0, 18],
+    water: [12, 0, 18],
     pumps: "CB",
     par: 3,
   },

@@ -23,19 +23,19 @@ test "a move is followed by the whole maze, the count and what happened" with sc
       ███~C~~~~~~~~~~~~~~~~~~~~~~~~~██████/// B ███
       ███~~~~~~~~~~~~~~~~~~~~~~~~~~~███///      ███
       ██████████████████████████████///         ███
-      ███ A     v       ████████████            ███
-      ███\\\    v       ████████████            ███
-      ██████\\\_>__>__>__>__>__>_:1:(o)_________███
+      ███ A  >  v    ███████████████            ███
+      ███\\\\\\ v    ███████████████            ███
+      █████████ >  >  >  >  >  > :1:(o)         ███
       █████████\\\\\\\\\\\\\\\\\\\\\~~~~~~~~~~~~███
       ██████████████████████████████~~~~~~~~~~~~███
       ██████████████████████████████~~~~~~~~~~~~███
       █████████████████████████████████████████████
-      Water  A 2/15   B 13/30   C 18/18
+      Water  A 0/12   B 12/30   C 18/18
       Gates  1 open
       Pumps  C to B
       Moves  1, par 3
-      Gate 1 opens. A loses 13 and B gains 13.
-      The ball falls 2 and rolls 7 right. It's afloat in B.
+      Gate 1 opens. A loses 12 and B gains 12.
+      The ball falls 2 and rolls 8 right. It's afloat in B.
 
       `)
   })
@@ -92,4 +92,66 @@ test "the command line can choose the first maze" with scenarios {
 
 test "nothing is read after quit" with scenarios {
   with_game(() => { expect last_line("quit,1") == "Mind the wet floor." })
+}
+
+test "following the hints solves every maze in par, on a screen of 80 by 24" {
+  set_time_limit(120s)
+  var player = Session(0), last = ""
+  for index, design in designs.all {
+    _ = player.answer("maze {index + 1}")
+    for _ in 0..design.par {
+      advice = player.answer("hint").split('`').get(1) else panic("a hint quotes a command")
+      last = player.answer(advice)
+      expect fits_the_screen(last) and fits_the_screen(player.answer("look"))
+    }
+
+    expect last.contains("The ball is free in {design.par} moves, right on par!")
+  }
+
+  expect last.ends_with("You've solved every maze.")
+  expect fits_the_screen(player.answer(each("help", "rules", "mazes")))
+}
+
+// One row is left for the player to type in.
+fn fits_the_screen(text: Str) -> Bool {
+  text.lines().size < 24 and text.lines().all(line => line.char_count() <= 80)
+}
+
+table Typed | line: Str {
+  gate_1    | "1"
+  gate_2    | "2"
+  gate_3    | "3"
+  gate_4    | "4"
+  pump_ab   | "ab"
+  pump_ad   | "ad"
+  pump_ba   | "ba"
+  pump_bc   | "bc"
+  pump_bd   | "bd"
+  pump_cb   | "cb"
+  pump_ce   | "ce"
+  pump_de   | "de"
+  pump_ec   | "ec"
+  undo      | "undo"
+  restart   | "restart"
+}
+
+// Adds up the amounts in a line such as "Water  A 2/15   B 13/30".
+fn water_shown(screen: Str) -> Int? {
+  gauge = try screen.lines().first_where(line => line.starts_with("Water"))
+  gauge.words().filter_map(word => word.cut('/').0.to_int()).sum()
+}
+
+test "whatever is typed, the screen shows one ball and all of the water" (
+  choice: u8,
+  lines: List<Typed>,
+) {
+  set_time_limit(120s)
+  index = Int(choice) % designs.all.size
+  var player = Session(index)
+  for typed in lines {
+    _ = player.answer(typed.line)
+    screen = player.answer("look")
+    expect screen.count("(o)") == 1
+    expect water_shown(screen) == designs.all[index].water.sum()
+  }
 }

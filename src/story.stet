@@ -33,7 +33,7 @@ pub fn tell_ball(maze: Maze, state: State, path: [Spot]) -> Text {
 
   place = resting_place(maze, state)
   if events.is_empty() {
-    "The ball is still {place}."
+    "The ball doesn't move. It's {place}."
   } else {
     "The ball {in_series(events)}. It's {place}."
   }

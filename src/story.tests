@@ -30,7 +30,7 @@ fn told(buckets: Int, from: (Int, Int), to: (Int, Int)) -> Text {
 }
 
 test "tells how far the ball went, and where it is" {
-  expect told(6, (1, 1), (1, 1)) == "The ball is still under water in A."
+  expect told(6, (1, 1), (1, 1)) == "The ball doesn't move. It's under water in A."
   expect told(3, (2, 2), (1, 1)) == "The ball rises 1 and rolls 1 left. It's afloat in A."
   expect told(2, (1, 1), (2, 3)) == "The ball falls 1 and rolls 2 right. It's aground in A."
   expect told(0, (1, 1), (3, 1)) == "The ball falls 2. It's in gate 1."
