@@ -3,49 +3,68 @@ import ./ball { State }
 import ./maze { Maze, Spot, chamber_name, gate_name }
 import ./water
 
+pub type Style = plain | colored
+
+// `codes` are a terminal's, and use only the 16 colors that nearly all of them have.
+table Ink     | codes: Str {
+  wall        | "90"
+  slope       | "97;100"
+  air         | "1"
+  shallows    | "94"
+  water       | "96;44"
+  closed_gate | "30;43"
+  open_gate   | "1;33"
+  exit        | "30;42"
+  ball        | "1;97;41"
+}
+
 // `path` ends where the ball is.
-pub fn draw(maze: Maze, state: State, path: [Spot]) -> List<Text> {
+pub fn draw(maze: Maze, state: State, path: [Spot], style: Style = :plain) -> List<Text> {
   labels = List.filled_by(maze.chambers.size, chamber => label_spot(maze, chamber, path))
   List.filled_by(maze.tiles.size, row => {
     var line = ""
     for column in 0..maze.tiles[row].size {
-      line.add(square(maze, state, path, labels, Spot { row, column }))
+      (ink, text) = square(maze, state, path, labels, Spot { row, column })
+      line.add(match style {
+        :plain => text
+        :colored => "\u{1b}[{ink.codes}m{text}\u{1b}[0m"
+      })
     }
 
     line
   })
 }
 
-fn square(maze: Maze, state: State, path: [Spot], labels: [Spot], spot: Spot) -> Text {
-  if spot == state.ball { return "(o)" }
+fn square(maze: Maze, state: State, path: [Spot], labels: [Spot], spot: Spot) -> (Ink, Text) {
+  if spot == state.ball { return (:ball, "(o)") }
 
   match maze.tile(spot) {
-    :wall => "███"
-    :slope(:right) => "///"
-    :slope(:left) => `\\\`
-    :exit => "OUT"
-    :gate(gate) if state.is_open[gate] => ":{gate_name(gate)}:"
-    :gate(gate) => "[{gate_name(gate)}]"
+    :wall => (:wall, "███")
+    :slope(:right) => (:slope, "///")
+    :slope(:left) => (:slope, `\\\`)
+    :exit => (:exit, "OUT")
+    :gate(gate) if state.is_open[gate] => (:open_gate, ":{gate_name(gate)}:")
+    :gate(gate) => (:closed_gate, "[{gate_name(gate)}]")
     :room(chamber) => {
-      fill = filling(maze, state, chamber, spot)
+      (ink, fill) = filling(maze, state, chamber, spot)
       mark = if spot == labels[chamber] {
         chamber_name(chamber)
       } else {
         arrow(path, spot) else fill
       }
 
-      "{fill}{mark}{fill}"
+      (ink, "{fill}{mark}{fill}")
     }
   }
 }
 
-fn filling(maze: Maze, state: State, chamber: Size, spot: Spot) -> Char {
+fn filling(maze: Maze, state: State, chamber: Size, spot: Spot) -> (Ink, Char) {
   if ball.is_submerged(maze, state, spot) {
-    '~'
+    (:water, '~')
   } else if water.level(maze, state.water, chamber) > maze.floor_of(spot) {
-    '_'
+    (:shallows, '_')
   } else {
-    ' '
+    (:air, ' ')
   }
 }
 

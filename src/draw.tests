@@ -46,3 +46,11 @@ test "the gauges give each chamber, gate and pump" {
   expect gauges(walls(), State { ..start(), is_open: [false, true] })
     == ["Water  A 5/6   B 0/5   C 1/3", "Gates  1 closed   2 open", "Pumps  C to B   B to A"]
 }
+
+test "color adds nothing but a terminal's codes" {
+  colored = draw(walls(), start(), [start().ball], :colored).join("\n")
+  expect colored.contains("\u{1b}[1;97;41m(o)\u{1b}[0m")
+
+  stripped = colored.split('\u{1b}').filter_map(piece => piece.cut('m').1).join("")
+  expect stripped == draw(walls(), start(), [start().ball]).join("\n")
+}

@@ -155,3 +155,15 @@ test "whatever is typed, the screen shows one ball and all of the water" (
     expect water_shown(screen) == designs.all[index].water.sum()
   }
 }
+
+test "on a terminal, each line is answered as it's typed, in color" with scenarios {
+  with_game(() => {
+    player = start_command("", has_terminal: true)
+    player.type_text("1\n")
+    expect becomes_true(1s, () => player.terminal_output().contains("Moves  1, par 3"))
+    expect player.terminal_output().contains("m(o)\u{1b}[0m")
+
+    player.type_text("quit\n")
+    expect player.wait_for_exit(1s) == 0
+  })
+}

@@ -9,10 +9,16 @@ import ./puzzle { Puzzle }
 import ./story
 
 // `best` has the fewest moves in which each maze has been solved.
-pub type Session { index: Size, game: Game, best: List<Size?>, pub readonly has_quit: Bool = false }
+pub type Session {
+  style: draw.Style,
+  index: Size,
+  game: Game,
+  best: List<Size?>,
+  pub readonly has_quit: Bool = false,
+}
 
-pub fn Session.new(index: Size) -> Session {
-  Session { index, game: new_game(index), best: List.filled(designs.all.size, none) }
+pub fn Session.new(index: Size, style: draw.Style = :plain) -> Session {
+  Session { style, index, game: new_game(index), best: List.filled(designs.all.size, none) }
 }
 
 fn new_game(index: Size) -> Game {
@@ -115,6 +121,6 @@ fn Session.scene(self, caption: Str) -> Text {
   maze = @game.puzzle.maze
   title = "Maze {@index + 1} of {designs.all.size}: {designs.all[@index].name}"
   count = "Moves  {@game.move_count()}, par {@game.puzzle.par}"
-  picture = draw.draw(maze, @game.state, @game.path).join("\n")
+  picture = draw.draw(maze, @game.state, @game.path, @style).join("\n")
   "\n{title}\n{picture}\n{draw.gauges(maze, @game.state).join("\n")}\n{count}\n{caption}"
 }
