@@ -67,7 +67,11 @@ pub fn tell_refusal(refusal: Refusal) -> Text {
 
 pub fn tell_score(move_count: Size, par: Int) -> Text {
   moves = move_count.with_noun("move", "moves")
-  if move_count == par { "{moves}, right on par" } else { "{moves}, {move_count - par} over par" }
+  if move_count == par {
+    "{moves}, right on par"
+  } else {
+    "{moves}, {(move_count - par).with_commas()} over par"
+  }
 }
 
 // Joins one or more items, as in "a, b and c".
