@@ -40,10 +40,6 @@ pub fn all_actions(maze: Maze, state: State) -> List<Action> {
 
   var actions = List<Action>()
   for gate in 0..state.is_open.size {
-    invariant every earlier in 0..gate {
-      actions.has(:open(earlier)) and actions.has(:close(earlier))
-    }
-
     actions.push(:open(gate))
     actions.push(:close(gate))
   }

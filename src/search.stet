@@ -42,24 +42,17 @@ pub fn shortest_escape(maze: Maze, start: State, banned: Direction? = none) -> L
   var seen = Set<State>(), next = 0
   seen.add(start)
   while next < visits.size {
-    invariant 0 <= next <= visits.size and seen.has(start)
     invariant every visit in visits { moves.is_sound(maze, visit.state) }
     invariant every state in seen {
       any visit in visits { visit.state == state }
     }
 
+    // No allowed move leads from a finished visit to the exit, or to a state that hasn't been seen.
     invariant every at in 0..next { is_explored(maze, visits[at].state, banned, seen) }
 
     choices = options(maze, visits[next].state, banned)
     spec seen_before = seen
-    spec visits_before = visits
     for at, option in choices {
-      invariant visits.size >= visits_before.size and visits[..visits_before.size] == visits_before
-      invariant every visit in visits { moves.is_sound(maze, visit.state) }
-      invariant every state in seen {
-        any visit in visits { visit.state == state }
-      }
-
       invariant every state in seen_before { seen.has(state) }
       invariant every earlier in 0..at { is_known(maze, choices[earlier].move, seen) }
 
@@ -89,7 +82,6 @@ fn options(maze: Maze, state: State, banned: Direction?) -> List<Option> {
   actions = moves.all_actions(maze, state)
   var found = List<Option>()
   for at, action in actions {
-    invariant every option in found { moves.is_sound(maze, option.move.state) }
     invariant every earlier in 0..at {
       if moves.act(maze, state, actions[earlier]) returns made {
         is_banned(made, banned) or any option in found { option.move == made }

@@ -176,7 +176,6 @@ fn reach(maze: Maze, is_open: [Bool], water: [Int], from: Size) -> List<Bool> {
     spec before = reached
     var is_complete = true
     for number, gate in maze.gates {
-      invariant reached.size == water.size and reached[from]
       invariant if is_complete {
         reached == before and every earlier in 0..number {
           is_followed(maze, is_open, water, from, reached, earlier)
