@@ -16,3 +16,16 @@ SPEC.md is a short brief, so these were decided here. The owner may want them ot
 4. The ball only rises while it's under water, only falls while it's dry, and always comes to rest.
 5. Every maze can be solved in par and no fewer, and never without both a rise and a fall.
 6. Only a move that changes something is counted.
+
+## Other rules
+- Water moves in whole buckets, so joined pools can end up to a bucket apart. A bucket stays put if
+  it would end no lower, and a tie between chambers goes to the first letter.
+- A pump moves a bucket at a time, and the water settles after each. If water keeps running back to
+  its source, it stops once it has moved as many buckets as the maze has.
+- A pump that would leave all the water where it was is refused.
+- All gates begin closed, and hold no water themselves. The ball can rest in an open one.
+- Where two slopes face each other, the ball stops in the notch.
+- Undo takes a move off the count, and hints cost nothing.
+- Any maze can be played at any time, and going to one starts it afresh. Scores aren't saved.
+- A blank line draws the maze again, and the end of the input ends the game with exit code 0.
+- The maze is in color only on a terminal that has color, and not if NO_COLOR is set.
