@@ -56,6 +56,16 @@ pub fn act(maze: Maze, before: State, action: Action) -> Move {
       and result.path.last() == result.state.ball
   }
 
+  claim if succeeds { ball.is_passable(maze, result.state.is_open, before.ball) }
+  claim if succeeds {
+    every chamber in 0..before.water.size {
+      is_pumped = action is :pump(pump) and (chamber == pump.from or chamber == pump.to)
+      is_pumped
+        or not water.is_sealed(maze, result.state.is_open, chamber)
+        or result.state.water[chamber] == before.water[chamber]
+    }
+  }
+
   claim if succeeds { result.state != before }
   claim if succeeds { is_on_offer(maze, before, action) }
   claim terminates
