@@ -41,6 +41,13 @@ test "a move is followed by the whole maze, the count and what happened" with sc
   })
 }
 
+test "a ball that rolls one way and then the other is said to" with scenarios {
+  with_game(() => {
+    expect last_line("maze 5,ad,1")
+      == "The ball falls 7 and rolls 3 right, then rolls 2 left. It's aground in B."
+  })
+}
+
 test "a win is scored against par, and mistakes and undone moves don't count" with scenarios {
   with_game(() => {
     on_par = "The ball is free in 3 moves, right on par! Type `next` to go on."

@@ -23,20 +23,63 @@ pub fn tell_water(action: Action, before: State, after: State) -> Text {
 
 // `path` ends where the ball is.
 pub fn tell_ball(maze: Maze, state: State, path: [Spot]) -> Text {
-  rise = path[0].row - state.ball.row
-  shift = state.ball.column - path[0].column
-  var events = List<Text>()
-  if rise > 0 { events.push("rises {rise}") }
-  if rise < 0 { events.push("falls {-rise}") }
-  if shift > 0 { events.push("rolls {shift} right") }
-  if shift < 0 { events.push("rolls {-shift} left") }
+  travel = if path.size == 1 { "doesn't move" } else { legs(path).map(tell_leg).join(", then ") }
+  "The ball {travel}. It's {resting_place(maze, state)}."
+}
 
-  place = resting_place(maze, state)
-  if events.is_empty() {
-    "The ball doesn't move. It's {place}."
-  } else {
-    "The ball {in_series(events)}. It's {place}."
+// A stretch of the ball's path in which it doesn't turn back, measured down and to the right.
+data Leg { rows: Int, columns: Int }
+
+type Way = up | down | left | right
+
+spec fn squares_going(way: Way, rows: Int, columns: Int) -> Int {
+  match way {
+    :up => max(-rows, 0)
+    :down => max(rows, 0)
+    :left => max(-columns, 0)
+    :right => max(columns, 0)
   }
+}
+
+spec fn squares_along(way: Way, path: [Spot]) -> Int {
+  range_list(1, path.size).sum(at => {
+    squares_going(way, path[at].row - path[at - 1].row, path[at].column - path[at - 1].column)
+  })
+}
+
+fn legs(path: [Spot]) -> List<Leg> {
+  // A square that the ball went one way is never canceled by one that it went back.
+  claim every way: Way {
+    result.sum(leg => squares_going(way, leg.rows, leg.columns)) == squares_along(way, path)
+  }
+
+  var legs = List<Leg>()
+  for at in 1..path.size {
+    rows = path[at].row - path[at - 1].row
+    columns = path[at].column - path[at - 1].column
+    if legs.last() is some(leg) and not leg.is_turned_back_by(rows, columns) {
+      legs[legs.size - 1] = Leg { rows: leg.rows + rows, columns: leg.columns + columns }
+    } else {
+      legs.push(Leg { rows, columns })
+    }
+  }
+
+  legs
+}
+
+fn Leg.is_turned_back_by(self, rows: Int, columns: Int) -> Bool {
+  are_opposed(@rows, rows) or are_opposed(@columns, columns)
+}
+
+fn are_opposed(a: Int, b: Int) -> Bool { a < 0 < b or b < 0 < a }
+
+fn tell_leg(leg: Leg) -> Text {
+  var events = List<Text>()
+  if leg.rows < 0 { events.push("rises {-leg.rows}") }
+  if leg.rows > 0 { events.push("falls {leg.rows}") }
+  if leg.columns > 0 { events.push("rolls {leg.columns} right") }
+  if leg.columns < 0 { events.push("rolls {-leg.columns} left") }
+  in_series(events)
 }
 
 fn resting_place(maze: Maze, state: State) -> Text {

@@ -1,5 +1,7 @@
+import arrays
 import ./maze { Pump }
 import ./picture
+import ./tour
 
 fn holding(water: [Int]) -> State {
   State { ball: Spot { row: 0, column: 0 }, water, is_open: [] }
@@ -23,18 +25,70 @@ const pool = `
   #####
   `
 
-fn told(buckets: Int, from: (Int, Int), to: (Int, Int)) -> Text {
-  ball = Spot { row: to.0, column: to.1 }
-  state = State { ball, water: [buckets, 1], is_open: [true] }
-  tell_ball(picture.read_maze(pool, ""), state, [Spot { row: from.0, column: from.1 }, ball])
+// `arrows` spells the ball's path with ^, v, < and >.
+fn told(buckets: Int, from: (Int, Int), arrows: Str) -> Text {
+  var path: List<Spot> = [Spot { row: from.0, column: from.1 }]
+  for arrow in arrows.bytes {
+    last = path[path.size - 1]
+    path.push(match arrow {
+      '^' => last.shifted(-1, 0)
+      'v' => last.shifted(1, 0)
+      '<' => last.shifted(0, -1)
+      else => last.shifted(0, 1)
+    })
+  }
+
+  state = State { ball: path[path.size - 1], water: [buckets, 1], is_open: [true] }
+  tell_ball(picture.read_maze(pool, ""), state, path)
 }
 
 test "tells how far the ball went, and where it is" {
-  expect told(6, (1, 1), (1, 1)) == "The ball doesn't move. It's under water in A."
-  expect told(3, (2, 2), (1, 1)) == "The ball rises 1 and rolls 1 left. It's afloat in A."
-  expect told(2, (1, 1), (2, 3)) == "The ball falls 1 and rolls 2 right. It's aground in A."
-  expect told(0, (1, 1), (3, 1)) == "The ball falls 2. It's in gate 1."
-  expect told(6, (2, 3), (0, 3)) == "The ball rises 2. It's out."
+  expect told(6, (1, 1), "") == "The ball doesn't move. It's under water in A."
+  expect told(3, (2, 2), "<^") == "The ball rises 1 and rolls 1 left. It's afloat in A."
+  expect told(2, (1, 1), ">v>") == "The ball falls 1 and rolls 2 right. It's aground in A."
+  expect told(0, (1, 1), "vv") == "The ball falls 2. It's in gate 1."
+  expect told(6, (2, 3), "^^") == "The ball rises 2. It's out."
+}
+
+test "a path that turns back is told a leg at a time" {
+  expect told(0, (1, 1), ">>v<<")
+    == "The ball falls 1 and rolls 2 right, then rolls 2 left. It's aground in A."
+  expect told(0, (2, 1), "^>>v")
+    == "The ball rises 1 and rolls 2 right, then falls 1. It's aground in A."
+  expect told(0, (1, 1), ">v<v")
+    == "The ball falls 1 and rolls 1 right, then falls 1 and rolls 1 left. It's in gate 1."
+}
+
+// Reads the sentence back, as the squares that the ball went up, down, left and right.
+fn squares_told(sentence: Str) -> [Int; 4] {
+  words = sentence.words().map(word => "{word.trim_chars(ascii_set(".,"))}")
+  var squares = [0; 4]
+  for at, word in words {
+    count = word.to_int() else continue
+    match [words[at - 1][..], words[at + 1][..]] {
+      ["rises", _] => squares[0] += count
+      ["falls", _] => squares[1] += count
+      ["rolls", "left"] => squares[2] += count
+      ["rolls", "right"] => squares[3] += count
+      else => panic("a number that isn't a distance")
+    }
+  }
+
+  squares
+}
+
+test "after any move, the sentence tells every square of the ball's path" {
+  set_time_limit(120s)
+  tour.for_every_turn(turn => {
+    path = turn.move.path
+    steps = List.filled_by(path.size - 1, at => {
+      (path[at + 1].row - path[at].row, path[at + 1].column - path[at].column)
+    })
+
+    squares =
+      arrays.map([(-1, 0), (1, 0), (0, -1), (0, 1)], way => steps.count(step => step == way))
+    expect squares_told(tell_ball(turn.maze, turn.move.state, path).cut_text(" gate").0) == squares
+  })
 }
 
 expect tell_score(3, 3) == "3 moves, right on par"
