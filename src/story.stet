@@ -88,11 +88,17 @@ fn resting_place(maze: Maze, state: State) -> Text {
     :gate(gate) => "in gate {gate_name(gate)}"
     :room(chamber) if ball.is_submerged(maze, state, state.ball) =>
       "under water in {chamber_name(chamber)}"
-    :room(chamber) if ball.is_submerged(maze, state, state.ball.shifted(1, 0)) =>
-      "afloat in {chamber_name(chamber)}"
+    :room(chamber) if is_afloat(maze, state) => "afloat in {chamber_name(chamber)}"
     :room(chamber) => "aground in {chamber_name(chamber)}"
     :wall | :slope(_) => panic("the ball is never inside anything solid")
   }
+}
+
+// A closed hatch holds the ball up, even if there's water on both sides of it.
+fn is_afloat(maze: Maze, state: State) -> Bool {
+  below = state.ball.shifted(1, 0)
+  if maze.tile(below) is :gate(gate) and not state.is_open[gate] { return false }
+  ball.is_submerged(maze, state, below)
 }
 
 pub fn tell_refusal(refusal: Refusal) -> Text {

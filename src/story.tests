@@ -91,5 +91,27 @@ test "after any move, the sentence tells every square of the ball's path" {
   })
 }
 
+test "a ball that lies on a closed hatch is aground, even with water on both sides of the hatch" {
+  walls = picture.read_maze(pool, "")
+  state = State { ball: Spot { row: 2, column: 1 }, water: [1, 1], is_open: [false] }
+  expect resting_place(walls, state) == "aground in A"
+  expect resting_place(walls, State { ..state, is_open: [true] }) == "afloat in A"
+}
+
+test "after any move, a ball above the water is aground just if it's on something solid" {
+  set_time_limit(120s)
+  tour.for_every_turn(turn => {
+    state = turn.move.state
+    place = resting_place(turn.maze, state)
+    is_on_solid = match turn.maze.tile(state.ball.shifted(1, 0)) {
+      :wall | :slope(_) => true
+      :gate(gate) => not state.is_open[gate]
+      :room(_) | :exit => false
+    }
+
+    expect not place.starts_with(if is_on_solid { "afloat" } else { "aground" })
+  })
+}
+
 expect tell_score(3, 3) == "3 moves, right on par"
 expect tell_score(5, 3) == "5 moves, 2 over par"
