@@ -2,7 +2,7 @@
 part proofs/ball
 
 import ./maze { Maze, Spot, row_height }
-import ./water
+import ./water { surface }
 
 // Everything that a move can change.
 pub data State { ball: Spot, water: List<Int>, is_open: List<Bool> }
@@ -21,24 +21,17 @@ pub spec fn is_passable(maze: Maze, is_open: [Bool], spot: Spot) -> Bool {
   }
 }
 
-spec fn surface(maze: Maze, state: State, chamber: Int) -> Int {
-  if maze.chambers.get(chamber) is some(found) and state.water.get(chamber) is some(buckets) {
-    found.levels.get(buckets) else 0
-  } else {
-    0
-  }
-}
-
 // A square is wet only if its whole row of the chamber is full. A gate holds no water of its own,
 // and is wet if there's water right up to it on both sides.
 pub spec fn is_wet(maze: Maze, state: State, spot: Spot) -> Bool {
   top = (maze.tiles.size - spot.row) * row_height
   match maze.tile(spot) {
-    :room(chamber) => surface(maze, state, chamber) >= top
+    :room(chamber) => surface(maze, state.water, chamber) >= top
     :gate(number) => maze.gates.get(number) is some(gate) and match gate.kind {
-      :door => surface(maze, state, gate.first) >= top and surface(maze, state, gate.second) >= top
-      :hatch => surface(maze, state, gate.first) > gate.sill
-        and surface(maze, state, gate.second) >= top - row_height
+      :door => surface(maze, state.water, gate.first) >= top
+        and surface(maze, state.water, gate.second) >= top
+      :hatch => surface(maze, state.water, gate.first) > gate.sill
+        and surface(maze, state.water, gate.second) >= top - row_height
     }
     :wall | :slope(_) | :exit => false
   }

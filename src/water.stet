@@ -1,47 +1,9 @@
 // How water moves. `water` gives the buckets in each chamber, and `is_open` the state of each gate.
-part proofs/water
+part settling, proofs/water
 
 import ./maze { Chamber, Gate, Height, Maze, Pump }
 
 data Flow { from: Size, to: Size }
-
-// Every chamber has an amount of water that it can hold.
-pub spec fn fits(chambers: [Chamber], water: [Int]) -> Bool {
-  water.size == chambers.size
-    and every at in 0..water.size { 0 <= water[at] < chambers[at].levels.size }
-}
-
-// Water stands above the sill on one side, and a bucket of it would end lower on the other.
-spec fn would_run(maze: Maze, water: [Int], from: Int, to: Int, sill: Int) -> Bool {
-  from != to
-    and 0 <= from < water.size
-    and 0 <= to < water.size
-    and water[from] > 0
-    and maze.chambers[from].levels.get(water[from]) is some(height)
-    and maze.chambers[to].levels.get(water[to] + 1) is some(landing)
-    and height > sill
-    and landing < height
-}
-
-spec fn can_leave(maze: Maze, is_open: [Bool], water: [Int], from: Int) -> Bool {
-  any number, gate in maze.gates {
-    is_open.get(number) == true
-      and (gate.first == from and would_run(maze, water, from, gate.second, gate.sill)
-        or gate.second == from and would_run(maze, water, from, gate.first, gate.sill))
-  }
-}
-
-// No open gate has water on one side that could get lower on the other.
-pub spec fn is_settled(maze: Maze, is_open: [Bool], water: [Int]) -> Bool {
-  every from in 0..water.size { not can_leave(maze, is_open, water, from) }
-}
-
-// All of the chamber's gates are closed.
-pub spec fn is_sealed(maze: Maze, is_open: [Bool], chamber: Int) -> Bool {
-  every number, gate in maze.gates {
-    if gate.first == chamber or gate.second == chamber { is_open.get(number) != true }
-  }
-}
 
 // The one rule: while any bucket can get lower through open gates, the highest such bucket runs to
 // the lowest place that it can reach.
@@ -58,6 +20,7 @@ pub fn settle(maze: Maze, is_open: [Bool], edit water: List<Int>) {
   while next_flow(maze, is_open, water) is some(flow) {
     decreases energy(maze.chambers, water)
 
+    proof route_has_open_ends(maze, is_open, water, flow.from, flow.to)
     spec before = water
     water[flow.from] -= 1
     spec between = water
@@ -99,7 +62,7 @@ pub fn run_pump(maze: Maze, is_open: [Bool], pump: Pump, edit water: List<Int>) 
 fn next_flow(maze: Maze, is_open: [Bool], water: [Int]) -> Flow? {
   proved require fits(maze.chambers, water)
   claim if result is some(flow) {
-    is_downhill(maze, is_open, water, flow.from, flow.to)
+    can_run(maze, is_open, water, flow.from, flow.to)
   } else {
     is_settled(maze, is_open, water)
   }
@@ -107,9 +70,9 @@ fn next_flow(maze: Maze, is_open: [Bool], water: [Int]) -> Flow? {
   var best: Flow? = none
   for from in 0..water.size {
     invariant if best is some(flow) {
-      is_downhill(maze, is_open, water, flow.from, flow.to)
+      can_run(maze, is_open, water, flow.from, flow.to)
     } else {
-      every earlier in 0..from { not can_leave(maze, is_open, water, earlier) }
+      every earlier in 0..from { not can_drain(maze, is_open, water, earlier) }
     }
 
     if best is some(flow) and level(maze, water, from) <= level(maze, water, flow.from) { continue }
@@ -123,9 +86,9 @@ fn next_flow(maze: Maze, is_open: [Bool], water: [Int]) -> Flow? {
 fn lowest_place(maze: Maze, is_open: [Bool], water: [Int], from: Size) -> Size? {
   proved require fits(maze.chambers, water) and from < water.size
   claim if result is some(to) {
-    is_downhill(maze, is_open, water, from, to)
+    can_run(maze, is_open, water, from, to)
   } else {
-    not can_leave(maze, is_open, water, from)
+    not can_drain(maze, is_open, water, from)
   }
 
   if water[from] == 0 { return none }
@@ -134,11 +97,10 @@ fn lowest_place(maze: Maze, is_open: [Bool], water: [Int], from: Size) -> Size? 
   var lowest: Size? = none, height = level(maze, water, from)
   for to, chamber in maze.chambers {
     invariant if lowest is some(found) {
-      is_downhill(maze, is_open, water, from, found) and height < level(maze, water, from)
+      can_run(maze, is_open, water, from, found) and height < level(maze, water, from)
     } else {
-      height == level(maze, water, from) and every earlier in 0..to {
-        not (reached[earlier] and would_run(maze, water, from, earlier, -1))
-      }
+      height == level(maze, water, from)
+        and every earlier in 0..to { not can_run(maze, is_open, water, from, earlier) }
     }
 
     if to == from or not reached[to] { continue }
@@ -156,26 +118,22 @@ fn lowest_place(maze: Maze, is_open: [Bool], water: [Int], from: Size) -> Size? 
 fn reach(maze: Maze, is_open: [Bool], water: [Int], from: Size) -> List<Bool> {
   proved require fits(maze.chambers, water) and from < water.size
   claim result.size == water.size
-  claim every number in 0..maze.gates.size {
-    is_followed(maze, is_open, water, from, result, number)
-  }
-
-  claim every to in 0..water.size {
-    if result[to] and to != from {
-      not is_sealed(maze, is_open, to) and not is_sealed(maze, is_open, from)
-    }
-  }
+  claim every to in 0..water.size { result[to] == can_reach(maze, is_open, water, from, to) }
 
   height = level(maze, water, from)
   var reached = List.filled(water.size, false)
   reached[from] = true
+  proof reaches_itself(maze, is_open, water, from)
   loop {
     invariant reached.size == water.size and reached[from]
+    invariant are_reachable(maze, is_open, water, from, reached)
     decreases reached.count(is_reached => not is_reached)
 
     spec before = reached
     var is_complete = true
     for number, gate in maze.gates {
+      invariant reached.size == water.size and reached[from]
+      invariant are_reachable(maze, is_open, water, from, reached)
       invariant if is_complete {
         reached == before and every earlier in 0..number {
           is_followed(maze, is_open, water, from, reached, earlier)
@@ -193,12 +151,16 @@ fn reach(maze: Maze, is_open: [Bool], water: [Int], from: Size) -> List<Bool> {
       }
 
       if is_filled_to(maze, water, near, gate.sill) {
+        proof reaches_further(maze, is_open, water, from, near, far)
         reached[far] = true
         is_complete = false
       }
     }
 
-    if is_complete { return reached }
+    if is_complete {
+      proof nothing_is_missed(maze, is_open, water, from, reached)
+      return reached
+    }
   }
 }
 

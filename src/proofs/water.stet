@@ -1,13 +1,61 @@
 // Terms and lemmas that only the proofs inside water.stet need.
 part of water
 
-spec fn is_downhill(maze: Maze, is_open: [Bool], water: [Int], from: Int, to: Int) -> Bool {
-  would_run(maze, water, from, to, -1)
-    and not is_sealed(maze, is_open, from)
-    and not is_sealed(maze, is_open, to)
+proof fn reaches_itself(maze: Maze, is_open: [Bool], water: [Int], from: Int) {
+  claim can_reach(maze, is_open, water, from, from)
+
+  prove is_route(maze, is_open, water, Route { chambers: [from] }, from, from)
 }
 
-// If the gate lets water out of `from`, the chamber beyond it has been reached.
+proof fn reaches_further(
+  maze: Maze,
+  is_open: [Bool],
+  water: [Int],
+  from: Int,
+  near: Int,
+  far: Int,
+) {
+  require can_reach(maze, is_open, water, from, near)
+  require can_cross(maze, is_open, water, from, near, far)
+  claim can_reach(maze, is_open, water, from, far)
+
+  prove every route: Route {
+    if is_route(maze, is_open, water, route, from, near) {
+      can_reach(maze, is_open, water, from, far)
+    }
+  } by {
+    prove is_route(maze, is_open, water, Route { chambers: route.chambers + [far] }, from, far)
+  }
+}
+
+proof fn route_has_open_ends(maze: Maze, is_open: [Bool], water: [Int], from: Int, to: Int) {
+  require from != to, can_reach(maze, is_open, water, from, to)
+  claim not is_sealed(maze, is_open, from) and not is_sealed(maze, is_open, to)
+
+  prove every route: Route {
+    if is_route(maze, is_open, water, route, from, to) {
+      not is_sealed(maze, is_open, from) and not is_sealed(maze, is_open, to)
+    }
+  } by {
+    prove can_cross(maze, is_open, water, from, from, route.chambers[1])
+    prove can_cross(maze, is_open, water, from, route.chambers[route.chambers.size - 2], to)
+  }
+}
+
+spec fn are_reachable(
+  maze: Maze,
+  is_open: [Bool],
+  water: [Int],
+  from: Int,
+  reached: [Bool],
+) -> Bool {
+  every to in 0..reached.size {
+    if reached[to] { can_reach(maze, is_open, water, from, to) }
+  }
+}
+
+// If the gate lets the top bucket of `from` out of a chamber that's been reached, then the chamber
+// beyond it has been reached too.
 spec fn is_followed(
   maze: Maze,
   is_open: [Bool],
@@ -16,14 +64,68 @@ spec fn is_followed(
   reached: [Bool],
   number: Int,
 ) -> Bool {
-  if maze.gates.get(number) is some(gate)
-      and is_open.get(number) == true
-      and maze.chambers.get(from)?.levels.get(water.get(from) else 0) is some(height)
-      and height > gate.sill {
-    (gate.first != from or reached.get(gate.second) != false)
-      and (gate.second != from or reached.get(gate.first) != false)
-  } else {
-    true
+  gate = maze.gates.get(number) else return true
+  if is_open.get(number) != true or surface(maze, water, from) <= gate.sill { return true }
+  leads_on(maze, water, reached, gate.first, gate.second, gate.sill)
+    and leads_on(maze, water, reached, gate.second, gate.first, gate.sill)
+}
+
+spec fn leads_on(
+  maze: Maze,
+  water: [Int],
+  reached: [Bool],
+  near: Int,
+  far: Int,
+  sill: Int,
+) -> Bool {
+  reached.get(near) != true
+    or reached.get(far) == true
+    or surface(maze, water, near) < sill and has_room(maze, water, near)
+}
+
+// Once every gate has been followed, no route leads out of the chambers that have been reached.
+proof fn nothing_is_missed(maze: Maze, is_open: [Bool], water: [Int], from: Int, reached: [Bool]) {
+  require reached.get(from) == true
+  require every number in 0..maze.gates.size {
+    is_followed(maze, is_open, water, from, reached, number)
+  }
+
+  claim every to in 0..reached.size {
+    if can_reach(maze, is_open, water, from, to) { reached[to] }
+  }
+
+  prove every to in 0..reached.size {
+    every route: Route {
+      if is_route(maze, is_open, water, route, from, to) { reached[to] }
+    }
+  } by {
+    stays_reached(maze, is_open, water, from, reached, route.chambers)
+  }
+}
+
+proof fn stays_reached(
+  maze: Maze,
+  is_open: [Bool],
+  water: [Int],
+  from: Int,
+  reached: [Bool],
+  chambers: [Int],
+) {
+  require chambers.size >= 1, reached.get(chambers[0]) == true
+  require every at in 1..chambers.size {
+    can_cross(maze, is_open, water, from, chambers[at - 1], chambers[at])
+  }
+
+  require every number in 0..maze.gates.size {
+    is_followed(maze, is_open, water, from, reached, number)
+  }
+
+  claim reached.get(chambers[chambers.size - 1]) == true
+
+  spec last = chambers.size - 1
+  if last > 0 {
+    stays_reached(maze, is_open, water, from, reached, chambers[..last])
+    prove can_cross(maze, is_open, water, from, chambers[last - 1], chambers[last])
   }
 }
 

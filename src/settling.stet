@@ -1,0 +1,127 @@
+// The water's rule, stated for claims. None of this runs: water.stet is proved to follow it.
+part of water
+
+// Every chamber has an amount of water that it can hold.
+pub spec fn fits(chambers: [Chamber], water: [Int]) -> Bool {
+  water.size == chambers.size
+    and every at in 0..water.size { 0 <= water[at] < chambers[at].levels.size }
+}
+
+// How high the water stands in a chamber.
+pub spec fn surface(maze: Maze, water: [Int], chamber: Int) -> Int {
+  if maze.chambers.get(chamber) is some(found) and water.get(chamber) is some(buckets) {
+    found.levels.get(buckets) else 0
+  } else {
+    0
+  }
+}
+
+// How high it would stand with one more bucket.
+spec fn landing(maze: Maze, water: [Int], chamber: Int) -> Int {
+  if maze.chambers.get(chamber) is some(found) and water.get(chamber) is some(buckets) {
+    found.levels.get(buckets + 1) else 0
+  } else {
+    0
+  }
+}
+
+pub spec fn has_room(maze: Maze, water: [Int], chamber: Int) -> Bool {
+  maze.chambers.get(chamber) is some(found)
+    and water.get(chamber) is some(buckets)
+    and buckets + 1 < found.levels.size
+}
+
+// All of the chamber's gates are closed.
+pub spec fn is_sealed(maze: Maze, is_open: [Bool], chamber: Int) -> Bool {
+  every number, gate in maze.gates {
+    if gate.first == chamber or gate.second == chamber { is_open.get(number) != true }
+  }
+}
+
+// The top bucket of `from`, having got as far as `near`, can go on to `far`. That takes an open
+// gate that's lower than where it began, and `near` has to be filled up to that gate.
+spec fn can_cross(
+  maze: Maze,
+  is_open: [Bool],
+  water: [Int],
+  from: Int,
+  near: Int,
+  far: Int,
+) -> Bool {
+  any number, gate in maze.gates {
+    is_open.get(number) == true
+      and (gate.first == near and gate.second == far or gate.second == near and gate.first == far)
+      and gate.sill < surface(maze, water, from)
+      and (surface(maze, water, near) >= gate.sill or not has_room(maze, water, near))
+  }
+}
+
+spec data Route { chambers: List<Int> }
+
+// The top bucket of `from` can go through the route's chambers in turn, and the last is `to`.
+spec fn is_route(
+  maze: Maze,
+  is_open: [Bool],
+  water: [Int],
+  route: Route,
+  from: Int,
+  to: Int,
+) -> Bool {
+  route.chambers.first() == from
+    and route.chambers.last() == to
+    and every at in 1..route.chambers.size {
+      can_cross(maze, is_open, water, from, route.chambers[at - 1], route.chambers[at])
+    }
+}
+
+spec fn can_reach(maze: Maze, is_open: [Bool], water: [Int], from: Int, to: Int) -> Bool {
+  opaque
+
+  any route: Route { is_route(maze, is_open, water, route, from, to) }
+}
+
+// The top bucket of `from` can get to `to`, by a route of any length, and would end lower there.
+spec fn can_run(maze: Maze, is_open: [Bool], water: [Int], from: Int, to: Int) -> Bool {
+  from != to
+    and 0 <= from < water.size
+    and water[from] > 0
+    and has_room(maze, water, to)
+    and landing(maze, water, to) < surface(maze, water, from)
+    and can_reach(maze, is_open, water, from, to)
+}
+
+spec fn can_drain(maze: Maze, is_open: [Bool], water: [Int], from: Int) -> Bool {
+  any to in 0..water.size { can_run(maze, is_open, water, from, to) }
+}
+
+// No bucket can get lower.
+pub spec fn is_settled(maze: Maze, is_open: [Bool], water: [Int]) -> Bool {
+  every from in 0..water.size { not can_drain(maze, is_open, water, from) }
+}
+
+// What follows from that at a single gate: if water stands above its sill on one side, a bucket of
+// it would end no lower on the other.
+pub proof fn is_level_at_each_gate(
+  maze: Maze,
+  is_open: [Bool],
+  water: [Int],
+  number: Int,
+  from: Int,
+  to: Int,
+) {
+  require fits(maze.chambers, water), is_settled(maze, is_open, water)
+  require 0 <= number < maze.gates.size, is_open.get(number) == true
+
+  spec gate = maze.gates[number]
+
+  require gate.first == from and gate.second == to or gate.second == from and gate.first == to
+  require from != to, water.get(from) is some(buckets) and buckets > 0
+  require surface(maze, water, from) > gate.sill, has_room(maze, water, to)
+
+  claim landing(maze, water, to) >= surface(maze, water, from)
+
+  reaches_itself(maze, is_open, water, from)
+  reaches_further(maze, is_open, water, from, from, to)
+  prove not can_drain(maze, is_open, water, from)
+  prove not can_run(maze, is_open, water, from, to)
+}
