@@ -99,8 +99,49 @@ pub spec fn is_settled(maze: Maze, is_open: [Bool], water: [Int]) -> Bool {
   every from in 0..water.size { not can_drain(maze, is_open, water, from) }
 }
 
-// What follows from that at a single gate: if water stands above its sill on one side, a bucket of
-// it would end no lower on the other.
+// No bucket that can get lower is higher than the top one of `from`. The first letter wins a tie.
+spec fn runs_first(maze: Maze, is_open: [Bool], water: [Int], from: Int) -> Bool {
+  can_drain(maze, is_open, water, from) and every other in 0..water.size {
+    if can_drain(maze, is_open, water, other) {
+      surface(maze, water, other) <= surface(maze, water, from)
+        and (other >= from or surface(maze, water, other) < surface(maze, water, from))
+    }
+  }
+}
+
+// That bucket can get to no place lower than `to`. The first letter wins a tie here too.
+spec fn is_lowest(maze: Maze, is_open: [Bool], water: [Int], from: Int, to: Int) -> Bool {
+  can_run(maze, is_open, water, from, to) and every other in 0..water.size {
+    if can_run(maze, is_open, water, from, other) {
+      landing(maze, water, other) >= landing(maze, water, to)
+        and (other >= to or landing(maze, water, other) > landing(maze, water, to))
+    }
+  }
+}
+
+spec fn with_bucket_moved(water: [Int], from: Int, to: Int) -> [Int] {
+  if not (0 <= from < water.size and 0 <= to < water.size) { return water }
+  lifted = water.with_item_at(from, water[from] - 1)
+  lifted.with_item_at(to, lifted[to] + 1)
+}
+
+// The one rule: while any bucket can get lower through open gates, the highest such bucket runs to
+// the lowest place that it can reach.
+pub spec fn settled(maze: Maze, is_open: [Bool], water: [Int]) -> [Int] {
+  opaque
+
+  decreases energy(maze.chambers, water)
+
+  if not fits(maze.chambers, water) { return water }
+  chambers = range_list(0, water.size)
+  from = chambers.find_where(one => runs_first(maze, is_open, water, one)) else return water
+  to = chambers.find_where(one => is_lowest(maze, is_open, water, from, one)) else return water
+  proof energy_falls(maze, is_open, water, from, to)
+  settled(maze, is_open, with_bucket_moved(water, from, to))
+}
+
+// What being settled means at a single gate: if water stands above its sill on one side, a bucket
+// of it would end no lower on the other.
 pub proof fn is_level_at_each_gate(
   maze: Maze,
   is_open: [Bool],

@@ -5,10 +5,10 @@ import ./maze { Chamber, Gate, Height, Maze, Pump }
 
 data Flow { from: Size, to: Size }
 
-// The one rule: while any bucket can get lower through open gates, the highest such bucket runs to
-// the lowest place that it can reach.
+// Runs buckets downhill, one at a time, by the rule in settling.stet.
 pub fn settle(maze: Maze, is_open: [Bool], edit water: List<Int>) {
   proved require fits(maze.chambers, water)
+  claim water == settled(maze, is_open, old water)
   claim water.sum() == (old water).sum()
   claim fits(maze.chambers, water)
   claim terminates
@@ -18,16 +18,19 @@ pub fn settle(maze: Maze, is_open: [Bool], edit water: List<Int>) {
   }
 
   while next_flow(maze, is_open, water) is some(flow) {
+    invariant settled(maze, is_open, water) == settled(maze, is_open, old water)
     decreases energy(maze.chambers, water)
 
     proof route_has_open_ends(maze, is_open, water, flow.from, flow.to)
-    spec before = water
+    proof energy_falls(maze, is_open, water, flow.from, flow.to)
+    proof settles_by(maze, is_open, water, flow.from, flow.to)
+    spec after = with_bucket_moved(water, flow.from, flow.to)
     water[flow.from] -= 1
-    spec between = water
     water[flow.to] += 1
-    proof energy_changes(maze.chambers, before, between, flow.from)
-    proof energy_changes(maze.chambers, between, water, flow.to)
+    prove water == after
   }
+
+  proof stays_settled(maze, is_open, water)
 }
 
 // A pump moves a bucket at a time, and the water settles after each. It stops when its source is
@@ -62,7 +65,8 @@ pub fn run_pump(maze: Maze, is_open: [Bool], pump: Pump, edit water: List<Int>) 
 fn next_flow(maze: Maze, is_open: [Bool], water: [Int]) -> Flow? {
   proved require fits(maze.chambers, water)
   claim if result is some(flow) {
-    can_run(maze, is_open, water, flow.from, flow.to)
+    runs_first(maze, is_open, water, flow.from)
+      and is_lowest(maze, is_open, water, flow.from, flow.to)
   } else {
     is_settled(maze, is_open, water)
   }
@@ -70,9 +74,16 @@ fn next_flow(maze: Maze, is_open: [Bool], water: [Int]) -> Flow? {
   var best: Flow? = none
   for from in 0..water.size {
     invariant if best is some(flow) {
-      can_run(maze, is_open, water, flow.from, flow.to)
-    } else {
-      every earlier in 0..from { not can_drain(maze, is_open, water, earlier) }
+      flow.from < from and is_lowest(maze, is_open, water, flow.from, flow.to)
+    }
+
+    invariant every earlier in 0..from {
+      if can_drain(maze, is_open, water, earlier) {
+        best is some(flow)
+          and surface(maze, water, earlier) <= surface(maze, water, flow.from)
+          and (earlier >= flow.from
+            or surface(maze, water, earlier) < surface(maze, water, flow.from))
+      }
     }
 
     if best is some(flow) and level(maze, water, from) <= level(maze, water, flow.from) { continue }
@@ -86,7 +97,7 @@ fn next_flow(maze: Maze, is_open: [Bool], water: [Int]) -> Flow? {
 fn lowest_place(maze: Maze, is_open: [Bool], water: [Int], from: Size) -> Size? {
   proved require fits(maze.chambers, water) and from < water.size
   claim if result is some(to) {
-    can_run(maze, is_open, water, from, to)
+    is_lowest(maze, is_open, water, from, to)
   } else {
     not can_drain(maze, is_open, water, from)
   }
@@ -97,16 +108,25 @@ fn lowest_place(maze: Maze, is_open: [Bool], water: [Int], from: Size) -> Size? 
   var lowest: Size? = none, height = level(maze, water, from)
   for to, chamber in maze.chambers {
     invariant if lowest is some(found) {
-      can_run(maze, is_open, water, from, found) and height < level(maze, water, from)
+      found < to
+        and can_run(maze, is_open, water, from, found)
+        and height == landing(maze, water, found)
     } else {
-      height == level(maze, water, from)
-        and every earlier in 0..to { not can_run(maze, is_open, water, from, earlier) }
+      height == surface(maze, water, from)
+    }
+
+    invariant every earlier in 0..to {
+      if can_run(maze, is_open, water, from, earlier) {
+        lowest is some(found)
+          and landing(maze, water, earlier) >= height
+          and (earlier >= found or landing(maze, water, earlier) > height)
+      }
     }
 
     if to == from or not reached[to] { continue }
-    if chamber.levels.get(water[to] + 1) is some(landing) and landing < height {
+    if chamber.levels.get(water[to] + 1) is some(raised) and raised < height {
       lowest = to
-      height = landing
+      height = raised
     }
   }
 

@@ -1,6 +1,6 @@
 import ./picture
 
-fn settled(text: Str, is_open: [Bool], start: [Int]) -> List<Int> {
+fn settle_in(text: Str, is_open: [Bool], start: [Int]) -> List<Int> {
   var water = copy start
   settle(picture.read_maze(text, ""), is_open, edit water)
   water
@@ -17,16 +17,16 @@ const wide_and_narrow = `
 
 test "joined pools find one level, whichever side the water is on" {
   in_a = each(4..=8)
-  expect settled(wide_and_narrow, [true], [in_a, 8 - in_a]) == [6, 2]
+  expect settle_in(wide_and_narrow, [true], [in_a, 8 - in_a]) == [6, 2]
 }
 
 test "a closed gate holds water back" {
-  expect settled(wide_and_narrow, [false], [12, 0]) == [12, 0]
+  expect settle_in(wide_and_narrow, [false], [12, 0]) == [12, 0]
 }
 
 test "a bucket stays put if it would end no lower" {
-  expect settled(wide_and_narrow, [true], [3, 0]) == [3, 0]
-  expect settled(wide_and_narrow, [true], [2, 1]) == [2, 1]
+  expect settle_in(wide_and_narrow, [true], [3, 0]) == [3, 0]
+  expect settle_in(wide_and_narrow, [true], [2, 1]) == [2, 1]
 }
 
 const weirs = `
@@ -41,8 +41,8 @@ const weirs = `
   `
 
 test "water spills only down to the sill, and fills one basin before it runs on to a deeper one" {
-  expect settled(weirs, [true, true], [7, 0, 0]) == [4, 3, 0]
-  expect settled(weirs, [true, true], [10, 0, 0]) == [4, 4, 2]
+  expect settle_in(weirs, [true, true], [7, 0, 0]) == [4, 3, 0]
+  expect settle_in(weirs, [true, true], [10, 0, 0]) == [4, 4, 2]
 }
 
 const u_bend = `
@@ -57,9 +57,9 @@ const u_bend = `
   `
 
 test "water is pushed up through a full chamber, but not through one that has room" {
-  expect settled(u_bend, [true, true], [4, 5, 0]) == [2, 5, 2]
-  expect settled(u_bend, [true, true], [4, 3, 0]) == [1, 5, 1]
-  expect settled(u_bend, [true, true], [4, 0, 0]) == [0, 4, 0]
+  expect settle_in(u_bend, [true, true], [4, 5, 0]) == [2, 5, 2]
+  expect settle_in(u_bend, [true, true], [4, 3, 0]) == [1, 5, 1]
+  expect settle_in(u_bend, [true, true], [4, 0, 0]) == [0, 4, 0]
 }
 
 const arch = `
@@ -73,7 +73,7 @@ const arch = `
   `
 
 test "water doesn't siphon over an arch" {
-  expect settled(arch, [true, true], [3, 0, 0]) == [3, 0, 0]
+  expect settle_in(arch, [true, true], [3, 0, 0]) == [3, 0, 0]
 }
 
 const fork = `
@@ -87,8 +87,8 @@ const fork = `
   `
 
 test "falling water takes the lowest place, and the first letter in a tie" {
-  expect settled(fork, [true, true], [1, 0, 0]) == [0, 0, 1]
-  expect settled(fork, [true, true], [2, 0, 0]) == [0, 1, 1]
+  expect settle_in(fork, [true, true], [1, 0, 0]) == [0, 0, 1]
+  expect settle_in(fork, [true, true], [2, 0, 0]) == [0, 1, 1]
 }
 
 const two_tanks = `
@@ -101,6 +101,6 @@ const two_tanks = `
   `
 
 test "the highest water runs first, and the first letter in a tie" {
-  expect settled(two_tanks, [true, true], [4, 1, 2]) == [5, 1, 1]
-  expect settled(two_tanks, [true, true], [4, 1, 1]) == [5, 0, 1]
+  expect settle_in(two_tanks, [true, true], [4, 1, 2]) == [5, 1, 1]
+  expect settle_in(two_tanks, [true, true], [4, 1, 1]) == [5, 0, 1]
 }

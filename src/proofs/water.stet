@@ -159,3 +159,29 @@ proof fn energy_changes(chambers: [Chamber], before: [Int], after: [Int], at: In
     each => chamber_energy(chambers, after, each),
   )
 }
+
+proof fn energy_falls(maze: Maze, is_open: [Bool], water: [Int], from: Int, to: Int) {
+  require fits(maze.chambers, water), can_run(maze, is_open, water, from, to)
+  claim energy(maze.chambers, with_bucket_moved(water, from, to)) < energy(maze.chambers, water)
+
+  spec lifted = water.with_item_at(from, water[from] - 1)
+  energy_changes(maze.chambers, water, lifted, from)
+  energy_changes(maze.chambers, lifted, with_bucket_moved(water, from, to), to)
+}
+
+// Only one flow is the next, so that's the one that `settled` makes.
+proof fn settles_by(maze: Maze, is_open: [Bool], water: [Int], from: Int, to: Int) {
+  require fits(maze.chambers, water)
+  require runs_first(maze, is_open, water, from), is_lowest(maze, is_open, water, from, to)
+  claim settled(maze, is_open, water) == settled(maze, is_open, with_bucket_moved(water, from, to))
+
+  spec chambers = range_list(0, water.size)
+  prove chambers[from] == from and chambers[to] == to
+  prove chambers.find_where(one => runs_first(maze, is_open, water, one)) == from
+  prove chambers.find_where(one => is_lowest(maze, is_open, water, from, one)) == to
+}
+
+proof fn stays_settled(maze: Maze, is_open: [Bool], water: [Int]) {
+  require is_settled(maze, is_open, water)
+  claim settled(maze, is_open, water) == water
+}
