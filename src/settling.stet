@@ -166,3 +166,60 @@ pub proof fn is_level_at_each_gate(
   prove not can_drain(maze, is_open, water, from)
   prove not can_run(maze, is_open, water, from, to)
 }
+
+// How many of a chamber's buckets come above the height.
+spec fn buckets_above_in(chambers: [Chamber], water: [Int], height: Int, at: Int) -> Int {
+  claim result >= 0
+
+  if chambers.get(at) is some(chamber)
+      and water.get(at) is some(buckets)
+      and 0 <= buckets < chamber.levels.size {
+    chamber.levels[1..buckets + 1].count(top => top > height)
+  } else {
+    0
+  }
+}
+
+spec fn buckets_above(maze: Maze, water: [Int], height: Int) -> Int {
+  range_list(0, water.size).sum(at => buckets_above_in(maze.chambers, water, height, at))
+}
+
+// Water never climbs: whatever the height, settling leaves no more water above it than there was.
+pub proof fn never_climbs(maze: Maze, is_open: [Bool], water: [Int], height: Int) {
+  require fits(maze.chambers, water)
+  claim buckets_above(maze, settled(maze, is_open, water), height)
+    <= buckets_above(maze, water, height)
+  decreases energy(maze.chambers, water)
+
+  spec chambers = range_list(0, water.size)
+  if chambers.find_where(one => runs_first(maze, is_open, water, one)) is some(from)
+      and chambers.find_where(one => is_lowest(maze, is_open, water, from, one)) is some(to) {
+    energy_falls(maze, is_open, water, from, to)
+    flow_never_climbs(maze, is_open, water, from, to, height)
+    never_climbs(maze, is_open, with_bucket_moved(water, from, to), height)
+  }
+}
+
+// There are no siphons. If no water is above the height, none gets into or out of a chamber whose
+// open gates are all at least that high.
+pub proof fn never_siphons(maze: Maze, is_open: [Bool], water: [Int], height: Int, chamber: Int) {
+  require fits(maze.chambers, water), buckets_above(maze, water, height) == 0
+  require every number, gate in maze.gates {
+    if is_open.get(number) == true and (gate.first == chamber or gate.second == chamber) {
+      gate.sill >= height
+    }
+  }
+
+  claim settled(maze, is_open, water).get(chamber) == water.get(chamber)
+  decreases energy(maze.chambers, water)
+
+  spec chambers = range_list(0, water.size)
+  if chambers.find_where(one => runs_first(maze, is_open, water, one)) is some(from)
+      and chambers.find_where(one => is_lowest(maze, is_open, water, from, one)) is some(to) {
+    energy_falls(maze, is_open, water, from, to)
+    flow_never_climbs(maze, is_open, water, from, to, height)
+    surface_is_counted(maze, water, from, height)
+    route_has_open_ends(maze, is_open, water, from, to)
+    never_siphons(maze, is_open, with_bucket_moved(water, from, to), height, chamber)
+  }
+}

@@ -28,13 +28,23 @@ proof fn reaches_further(
   }
 }
 
+spec fn has_gate_below(maze: Maze, is_open: [Bool], chamber: Int, height: Int) -> Bool {
+  any number, gate in maze.gates {
+    is_open.get(number) == true
+      and (gate.first == chamber or gate.second == chamber)
+      and gate.sill < height
+  }
+}
+
 proof fn route_has_open_ends(maze: Maze, is_open: [Bool], water: [Int], from: Int, to: Int) {
   require from != to, can_reach(maze, is_open, water, from, to)
-  claim not is_sealed(maze, is_open, from) and not is_sealed(maze, is_open, to)
+  claim has_gate_below(maze, is_open, from, surface(maze, water, from))
+    and has_gate_below(maze, is_open, to, surface(maze, water, from))
 
   prove every route: Route {
     if is_route(maze, is_open, water, route, from, to) {
-      not is_sealed(maze, is_open, from) and not is_sealed(maze, is_open, to)
+      has_gate_below(maze, is_open, from, surface(maze, water, from))
+        and has_gate_below(maze, is_open, to, surface(maze, water, from))
     }
   } by {
     prove can_cross(maze, is_open, water, from, from, route.chambers[1])
@@ -184,4 +194,47 @@ proof fn settles_by(maze: Maze, is_open: [Bool], water: [Int], from: Int, to: In
 proof fn stays_settled(maze: Maze, is_open: [Bool], water: [Int]) {
   require is_settled(maze, is_open, water)
   claim settled(maze, is_open, water) == water
+}
+
+proof fn flow_never_climbs(
+  maze: Maze,
+  is_open: [Bool],
+  water: [Int],
+  from: Int,
+  to: Int,
+  height: Int,
+) {
+  require fits(maze.chambers, water), can_run(maze, is_open, water, from, to)
+  claim 0
+    <= buckets_above(maze, with_bucket_moved(water, from, to), height)
+    <= buckets_above(maze, water, height)
+
+  spec lifted = water.with_item_at(from, water[from] - 1)
+  one_more_bucket(maze, lifted, water, from, height)
+  one_more_bucket(maze, lifted, with_bucket_moved(water, from, to), to, height)
+}
+
+proof fn surface_is_counted(maze: Maze, water: [Int], at: Int, height: Int) {
+  require fits(maze.chambers, water), 0 <= at < water.size, water[at] > 0
+  claim surface(maze, water, at) <= height or buckets_above(maze, water, height) > 0
+
+  one_more_bucket(maze, water.with_item_at(at, water[at] - 1), water, at, height)
+}
+
+proof fn one_more_bucket(maze: Maze, less: [Int], more: [Int], at: Int, height: Int) {
+  require fits(maze.chambers, less), fits(maze.chambers, more), 0 <= at < less.size
+  require every other in 0..less.size {
+    more[other] == less[other] + if other == at { 1 } else { 0 }
+  }
+
+  claim buckets_above(maze, less, height) >= 0
+  claim buckets_above(maze, more, height)
+    == buckets_above(maze, less, height) + if surface(maze, more, at) > height { 1 } else { 0 }
+
+  sum_differs_at(
+    range_list(0, less.size),
+    at,
+    one => buckets_above_in(maze.chambers, less, height, one),
+    one => buckets_above_in(maze.chambers, more, height, one),
+  )
 }
