@@ -20,8 +20,8 @@ SPEC.md is a short brief, so these were decided here. The owner may want them ot
 ## Other rules
 - Water moves in whole buckets, so joined pools can end up to a bucket apart. A bucket stays put if
   it would end no lower, and a tie between chambers goes to the first letter.
-- A pump moves a bucket at a time, and the water settles after each. If water keeps running back to
-  its source, it stops once it has moved as many buckets as the maze has.
+- A pump never moves more buckets in one go than the maze has, in case the water goes round and
+  round. That limit cuts no pump short in the seven mazes.
 - A pump that would leave all the water where it was is refused.
 - All gates begin closed, and hold no water themselves. The ball can rest in an open one.
 - Where two slopes face each other, the ball stops in the notch.

@@ -1,6 +1,7 @@
-import ./maze { Maze, Spot }
+import ./maze { Maze, Pump, Spot }
 import ./picture
 import ./puzzle { Puzzle }
+import ./tour
 import ./water
 
 test "every maze passes the check" {
@@ -103,4 +104,30 @@ test "water settles as the model says, in every maze" (
   var pools = copy start
   water.settle(walls, is_open, edit pools)
   expect pools == model_settle(walls, is_open, start)
+}
+
+// The pump as README.md gives it, with no limit on how many buckets it moves.
+fn model_pump(walls: Maze, is_open: [Bool], pump: Pump, start: [Int]) -> List<Int> {
+  var pools = copy start
+  while pools[pump.from] > 0 and surface(walls, pump.to, pools[pump.to] + 1) is not none {
+    var lifted = copy pools
+    lifted[pump.from] -= 1
+    lifted[pump.to] += 1
+    next = model_settle(walls, is_open, lifted)
+    if next == pools { break }
+    pools = next
+  }
+
+  pools
+}
+
+test "after any move, the water is where the model says" {
+  set_time_limit(120s)
+  tour.for_every_turn(turn => {
+    after = turn.move.state
+    expect after.water == match turn.action {
+      :open(_) | :close(_) => model_settle(turn.maze, after.is_open, turn.before.water)
+      :pump(pump) => model_pump(turn.maze, after.is_open, pump, turn.before.water)
+    }
+  })
 }

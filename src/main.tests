@@ -48,6 +48,15 @@ test "a ball that rolls one way and then the other is said to" with scenarios {
   })
 }
 
+test "a pump stops when its target spills back into its source, as the rules say" with scenarios {
+  with_game(() => {
+    expect transcript("maze 7,2,bc").contains("Water  A 12/12   B 2/11   C 9/21")
+    expect last_line("maze 7,2,bc,bc")
+      == "The water would run straight back through the open gates."
+    expect transcript("rules").contains("runs straight back through open gates")
+  })
+}
+
 test "a win is scored against par, and mistakes and undone moves don't count" with scenarios {
   with_game(() => {
     on_par = "The ball is free in 3 moves, right on par! Type `next` to go on."

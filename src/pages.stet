@@ -27,7 +27,8 @@ pub const rules = `
           bucket runs to the lowest place it can reach. It never climbs above
           where it began, and only crosses a chamber that's filled to the next
           gate. So joined pools find one level. No water is ever lost.
-  Pumps   A pump runs one way, until its source is dry or its target is full.
+  Pumps   A pump runs one way, until its source is dry, its target is full, or
+          the water that it moves runs straight back through open gates.
   Ball    Once the water has settled, the ball rises if it's in a full row, and
           otherwise falls until it lands or floats. A slope above a rising ball
           sends it to the high side, and one below a falling ball sends it to

@@ -223,3 +223,19 @@ pub proof fn never_siphons(maze: Maze, is_open: [Bool], water: [Int], height: In
     never_siphons(maze, is_open, with_bucket_moved(water, from, to), height, chamber)
   }
 }
+
+// A pump moves a bucket at a time, and the water settles after each. It stops when its source is
+// dry, when its target is full, when a bucket runs straight back, or after `limit` buckets.
+pub spec fn pumped(maze: Maze, is_open: [Bool], pump: Pump, water: [Int], limit: Int) -> [Int] {
+  opaque
+
+  decreases max(limit, 0)
+
+  if limit <= 0 or not can_pump(maze, pump, water) { return water }
+  next = settled(maze, is_open, with_bucket_moved(water, pump.from, pump.to))
+  if next == water { water } else { pumped(maze, is_open, pump, next, limit - 1) }
+}
+
+pub spec fn can_pump(maze: Maze, pump: Pump, water: [Int]) -> Bool {
+  water.get(pump.from) is some(buckets) and buckets > 0 and has_room(maze, water, pump.to)
+}

@@ -35,9 +35,10 @@ pub fn settle(maze: Maze, is_open: [Bool], edit water: List<Int>) {
 
 // A pump moves a bucket at a time, and the water settles after each. It stops when its source is
 // dry or its target is full. Water that runs back through open gates could keep it going forever,
-// so it also stops when it has moved as many buckets as the whole maze has.
+// so it also stops when a bucket runs straight back, or it has moved as many as the whole maze has.
 pub fn run_pump(maze: Maze, is_open: [Bool], pump: Pump, edit water: List<Int>) {
   proved require fits(maze.chambers, water) and is_settled(maze, is_open, water)
+  claim water == pumped(maze, is_open, pump, old water, (old water).sum())
   claim water.sum() == (old water).sum()
   claim fits(maze.chambers, water) and is_settled(maze, is_open, water)
   claim every chamber in 0..water.size {
@@ -46,14 +47,32 @@ pub fn run_pump(maze: Maze, is_open: [Bool], pump: Pump, edit water: List<Int>) 
     }
   }
 
+  // Nothing can run back if either end is sealed, so then the pump never stops early.
+  claim if pump.from != pump.to
+      and (is_sealed(maze, is_open, pump.from) or is_sealed(maze, is_open, pump.to)) {
+    not can_pump(maze, pump, water)
+  }
+
   claim terminates
 
   total = water.sum()
-  for _ in 0..total {
+  for moved in 0..total {
+    invariant pumped(maze, is_open, pump, water, total - moved)
+      == pumped(maze, is_open, pump, old water, total)
+    invariant fits(maze.chambers, water) and water.sum() == total
+    invariant if pump.from != pump.to and is_sealed(maze, is_open, pump.from) {
+      water.get(pump.from) is not some(left) or left <= total - moved
+    }
+
+    invariant if pump.from != pump.to and is_sealed(maze, is_open, pump.to) {
+      water.get(pump.to) is not some(filled) or filled >= moved
+    }
+
     if water[pump.from] == 0 or is_full(maze, water, pump.to) { return }
     before = copy water
     water[pump.from] -= 1
     water[pump.to] += 1
+    prove water == with_bucket_moved(before, pump.from, pump.to)
     settle(maze, is_open, edit water)
 
     // If this bucket ran straight back, so would all the rest.
