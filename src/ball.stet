@@ -1,7 +1,7 @@
 // How the ball moves, once the water has settled.
 part proofs/ball
 
-import ./maze { Maze, Spot, row_height }
+import ./maze { Maze, Side, Spot, row_height }
 import ./water { surface }
 
 // Everything that a move can change.
@@ -51,14 +51,82 @@ pub spec fn is_fair_path(maze: Maze, state: State, path: [Spot]) -> Bool {
     and every at in 1..path.size { is_fair_step(maze, state, path[at - 1], path[at]) }
 }
 
+// If there's a slope in that square, the side on which it's higher.
+spec fn high_side(maze: Maze, row: Int, column: Int) -> Side? {
+  if maze.tiles.get(row) is some(tiles) and tiles.get(column) is some(:slope(side)) {
+    side
+  } else {
+    none
+  }
+}
+
+spec fn is_offset(from: Spot, to: Spot, rows: Int, columns: Int) -> Bool {
+  to.row == from.row + rows and to.column == from.column + columns
+}
+
+// A rising ball goes straight up, or else to the high side of the slope above it. It doesn't go on
+// under a slope that would send it back.
+spec fn rises_to(maze: Maze, from: Spot, to: Spot) -> Bool {
+  next_slope = high_side(maze, to.row - 1, to.column)
+  match high_side(maze, from.row - 1, from.column) {
+    none => is_offset(from, to, -1, 0)
+    some(:left) => is_offset(from, to, 0, -1) and next_slope is not some(:right)
+    some(:right) => is_offset(from, to, 0, 1) and next_slope is not some(:left)
+  }
+}
+
+// A falling ball goes straight down, or else to the low side of the slope below it. It doesn't go
+// on over a slope that would send it back.
+spec fn falls_to(maze: Maze, from: Spot, to: Spot) -> Bool {
+  next_slope = high_side(maze, to.row + 1, to.column)
+  match high_side(maze, from.row + 1, from.column) {
+    none => is_offset(from, to, 1, 0)
+    some(:left) => is_offset(from, to, 0, 1) and next_slope is not some(:right)
+    some(:right) => is_offset(from, to, 0, -1) and next_slope is not some(:left)
+  }
+}
+
+// The ball's rule: until it's out or blocked, it rises if it's wet, and otherwise falls until it
+// lands or floats.
+spec fn must_go(maze: Maze, state: State, from: Spot, to: Spot) -> Bool {
+  maze.tile(from) is not :exit
+    and is_passable(maze, state.is_open, to)
+    and if is_wet(maze, state, from) {
+      rises_to(maze, from, to)
+    } else {
+      falls_to(maze, from, to) and not is_wet(maze, state, to)
+    }
+}
+
+pub spec fn is_at_rest(maze: Maze, state: State, spot: Spot) -> Bool {
+  every to: Spot { not must_go(maze, state, spot, to) }
+}
+
+spec fn follows_rule(maze: Maze, state: State, path: [Spot]) -> Bool {
+  path.first() == state.ball
+    and every at in 1..path.size { must_go(maze, state, path[at - 1], path[at]) }
+}
+
+// The path begins at the ball, and goes by that rule for as long as it applies.
+pub spec fn is_whole_path(maze: Maze, state: State, path: [Spot]) -> Bool {
+  follows_rule(maze, state, path) and is_at_rest(maze, state, path[path.size - 1])
+}
+
+// A ball at rest isn't under water with nothing above it, or in the air with nothing below it.
+pub proof fn never_hangs(maze: Maze, state: State, spot: Spot, beside: Spot) {
+  require is_at_rest(maze, state, spot), maze.tile(spot) is not :exit
+  require beside.column == spot.column, is_passable(maze, state.is_open, beside)
+  claim if beside.row == spot.row - 1 { not is_wet(maze, state, spot) }
+  claim if beside.row == spot.row + 1 { is_wet(maze, state, spot) or is_wet(maze, state, beside) }
+
+  prove not must_go(maze, state, spot, beside)
+}
+
 // Returns each square that the ball visits, from where it is to where it comes to rest. A falling
 // ball stops on top of any water, so it never has to rise again.
 pub fn trace_path(maze: Maze, state: State) -> List<Spot> {
   claim is_fair_path(maze, state, result)
-  claim every direction: Direction {
-    step(maze, state, result[result.size - 1], direction) is none
-  }
-
+  claim is_whole_path(maze, state, result)
   claim terminates
 
   var path: List<Spot> = [state.ball]
@@ -68,9 +136,23 @@ pub fn trace_path(maze: Maze, state: State) -> List<Spot> {
 }
 
 fn drift(maze: Maze, state: State, direction: Direction, edit path: List<Spot>) {
+  proved require follows_rule(maze, state, path)
+  claim follows_rule(maze, state, path)
+  claim if is_wet(maze, state, path[path.size - 1]) == (direction is :up) {
+    is_at_rest(maze, state, path[path.size - 1])
+  }
+
+  // A falling ball stays dry.
+  claim direction is :up
+    or path.last() == (old path).last()
+    or not is_wet(maze, state, path[path.size - 1])
+
   var spot = path[path.size - 1]
+  spec start = spot
   while step(maze, state, spot, direction) is some(next) {
     invariant path.last() == spot
+    invariant follows_rule(maze, state, path)
+    invariant direction is :up or spot == start or not is_wet(maze, state, spot)
     decreases (rows_ahead(maze, spot, direction), columns_ahead(maze, spot, direction))
 
     path.push(next)
@@ -80,6 +162,11 @@ fn drift(maze: Maze, state: State, direction: Direction, edit path: List<Spot>) 
 
 // Where the ball goes next, if it's being pushed in that direction and isn't blocked.
 fn step(maze: Maze, state: State, from: Spot, direction: Direction) -> Spot? {
+  claim every to: Spot {
+    (result == to)
+      == (must_go(maze, state, from, to) and is_wet(maze, state, from) == (direction is :up))
+  }
+
   if maze.tile(from) is :exit or is_submerged(maze, state, from) != (direction is :up) {
     return none
   }

@@ -8,7 +8,9 @@ import ./search
 pub type AlreadyOut {}
 
 spec fn belongs(puzzle: Puzzle, state: State) -> Bool {
-  moves.is_sound(puzzle.maze, state) and state.water.sum() == puzzle.start.water.sum()
+  moves.is_sound(puzzle.maze, state)
+    and ball.is_at_rest(puzzle.maze, state, state.ball)
+    and state.water.sum() == puzzle.start.water.sum()
 }
 
 // `past` has the state before each move, and `path` is the way that the ball came in the last one.
@@ -18,8 +20,8 @@ pub type Game {
   pub readonly past: List<State>,
   pub readonly path: List<Spot>,
 }
-  // Whatever the player does, the maze has all the water that it began with, and the ball isn't
-  // inside anything solid.
+  // Whatever the player does, the maze has all the water that it began with, which has settled, and
+  // the ball is at rest outside anything solid.
   claim belongs(@puzzle, @state)
   claim every earlier in @past { belongs(@puzzle, earlier) }
 

@@ -56,6 +56,7 @@ pub fn act(maze: Maze, before: State, action: Action) -> Move {
       and result.path.last() == result.state.ball
   }
 
+  claim if succeeds { ball.is_at_rest(maze, result.state, result.state.ball) }
   claim if succeeds { ball.is_passable(maze, result.state.is_open, before.ball) }
   claim if succeeds {
     every chamber in 0..before.water.size {

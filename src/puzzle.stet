@@ -26,6 +26,9 @@ pub type Flaw =
 pub type Puzzle { pub readonly maze: Maze, pub readonly start: State, pub readonly par: Int }
   claim moves.is_sound(@maze, @start)
 
+  // The ball begins under water, and can't get anywhere by itself.
+  claim ball.is_wet(@maze, @start, @start.ball) and ball.is_at_rest(@maze, @start, @start.ball)
+
   // Every way out takes both a rise and a fall.
   claim search.is_trapped(@maze, @start, Direction.up)
   claim search.is_trapped(@maze, @start, Direction.down)

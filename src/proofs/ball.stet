@@ -9,7 +9,7 @@ spec fn rows_ahead(maze: Maze, spot: Spot, direction: Direction) -> Int {
 spec fn columns_ahead(maze: Maze, spot: Spot, direction: Direction) -> Int {
   row = maze.tiles.get(spot.row) else return 0
   slopes = maze.tiles.get(spot.row + direction.rows) else return 0
-  :slope(high_side) = slopes.get(spot.column) else return 0
-  is_going_right = (high_side is :right) == (direction is :up)
+  :slope(high) = slopes.get(spot.column) else return 0
+  is_going_right = (high is :right) == (direction is :up)
   max(if is_going_right { row.size - spot.column } else { spot.column + 1 }, 0)
 }
