@@ -112,6 +112,16 @@ pub spec fn is_whole_path(maze: Maze, state: State, path: [Spot]) -> Bool {
   follows_rule(maze, state, path) and is_at_rest(maze, state, path[path.size - 1])
 }
 
+pub proof fn has_one_path(maze: Maze, state: State, one: [Spot], other: [Spot]) {
+  require is_whole_path(maze, state, one), is_whole_path(maze, state, other)
+  claim one == other
+
+  spec common = min(one.size, other.size)
+  agree_up_to(maze, state, one, other, common - 1)
+  if one.size > common { prove must_go(maze, state, one[common - 1], one[common]) }
+  if other.size > common { prove must_go(maze, state, other[common - 1], other[common]) }
+}
+
 // A ball at rest isn't under water with nothing above it, or in the air with nothing below it.
 pub proof fn never_hangs(maze: Maze, state: State, spot: Spot, beside: Spot) {
   require is_at_rest(maze, state, spot), maze.tile(spot) is not :exit

@@ -1,7 +1,7 @@
 // One attempt at a puzzle: the moves so far, which can be taken back.
 import ./ball { State }
 import ./maze { Spot }
-import ./moves { Action }
+import ./moves { Action, Move }
 import ./puzzle { Puzzle }
 import ./search
 
@@ -26,6 +26,8 @@ pub type Game {
   claim every earlier in @past { belongs(@puzzle, earlier) }
 
 pub fn Game.new(take puzzle: Puzzle) -> Game {
+  claim result.puzzle == puzzle and result.state == puzzle.start and result.past.is_empty()
+
   state = copy puzzle.start
   Game { puzzle, path: [state.ball], state, past: [] }
 }
@@ -35,6 +37,12 @@ pub fn Game.move_count(self) -> Size { @past.size }
 pub fn Game.is_won(self) -> Bool { moves.is_out(@puzzle.maze, @state) }
 
 pub fn Game.play(edit self, action: Action) {
+  claim succeeds == (not (old self).is_won() and moves.is_legal(@puzzle.maze, old @state, action))
+  claim if succeeds {
+    moves.is_move(@puzzle.maze, old @state, action, Move { state: @state, path: @path })
+  }
+
+  claim @puzzle == old @puzzle
   claim if fails { self == old self }
   claim if succeeds { @past == old @past + [old @state] and @state != old @state }
   claim if succeeds {
@@ -52,6 +60,7 @@ pub fn Game.play(edit self, action: Action) {
 // Returns false if there's no move to take back.
 pub fn Game.undo(edit self) -> Bool {
   claim result == not (old @past).is_empty()
+  claim @puzzle == old @puzzle
   claim if result { old @past == @past + [@state] } else { self == old self }
 
   @state = @past.pop() else return false

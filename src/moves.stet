@@ -33,6 +33,52 @@ pub spec fn is_on_offer(maze: Maze, state: State, action: Action) -> Bool {
   }
 }
 
+spec fn gates_after(before: State, action: Action) -> [Bool] {
+  match action {
+    :open(gate) if gate < before.is_open.size => before.is_open.with_item_at(gate, true)
+    :close(gate) if gate < before.is_open.size => before.is_open.with_item_at(gate, false)
+    else => before.is_open
+  }
+}
+
+spec fn water_after(maze: Maze, before: State, action: Action) -> [Int] {
+  match action {
+    :open(_) | :close(_) => water.settled(maze, gates_after(before, action), before.water)
+    :pump(pump) => water.pumped(maze, before.is_open, pump, before.water, before.water.sum())
+  }
+}
+
+// A closed gate can be opened, and an open one closed unless the ball is in it. A pump can be run
+// if that would move any water.
+pub spec fn is_legal(maze: Maze, before: State, action: Action) -> Bool {
+  match action {
+    :open(gate) => before.is_open.get(gate) == false
+    :close(gate) => before.is_open.get(gate) == true and maze.tile(before.ball) != :gate(gate)
+    :pump(pump) => maze.pumps.has(pump) and water_after(maze, before, action) != before.water
+  }
+}
+
+// The action is legal, and this is what the rules say comes of it.
+pub spec fn is_move(maze: Maze, before: State, action: Action, move: Move) -> Bool {
+  opaque
+
+  is_legal(maze, before, action)
+    and move.state.is_open == gates_after(before, action)
+    and move.state.water == water_after(maze, before, action)
+    and ball.is_whole_path(maze, State { ..move.state, ball: before.ball }, move.path)
+    and move.path.last() == move.state.ball
+}
+
+// The rules leave nothing open, so claims that use `is_move` say all that a move does.
+pub proof fn has_one_outcome(maze: Maze, before: State, action: Action, one: Move, other: Move) {
+  require is_move(maze, before, action, one), is_move(maze, before, action, other)
+  claim one == other
+
+  prove State { ..one.state, ball: before.ball } == State { ..other.state, ball: before.ball }
+
+  ball.has_one_path(maze, State { ..one.state, ball: before.ball }, one.path, other.path)
+}
+
 pub fn all_actions(maze: Maze, state: State) -> List<Action> {
   claim every action: Action {
     if is_on_offer(maze, state, action) { result.has(action) }
@@ -49,6 +95,17 @@ pub fn all_actions(maze: Maze, state: State) -> List<Action> {
 
 pub fn act(maze: Maze, before: State, action: Action) -> Move {
   proved require is_sound(maze, before)
+  claim succeeds == is_legal(maze, before, action)
+  claim if succeeds { is_move(maze, before, action, result) }
+
+  // No gate moves but the one that's named.
+  claim if succeeds {
+    result.state.is_open.size == before.is_open.size and every gate in 0..before.is_open.size {
+      is_named = action is :open(named) | :close(named) and named == gate
+      is_named == (result.state.is_open[gate] != before.is_open[gate])
+    }
+  }
+
   claim if succeeds { is_sound(maze, result.state) }
   claim if succeeds { result.state.water.sum() == before.water.sum() }
   claim if succeeds {
