@@ -70,7 +70,12 @@ pub fn Game.undo(edit self) -> Bool {
 
 // The fewest moves that would free the ball from here, or none if nothing would.
 pub fn Game.way_out(self) -> List<Action>? {
-  claim if result is none { search.is_trapped(@puzzle.maze, @state, none) }
+  claim if result is some(actions) {
+    search.is_escape(@puzzle.maze, @state, none, actions)
+      and search.takes_exactly(@puzzle.maze, @state, none, actions.size)
+  } else {
+    search.is_trapped(@puzzle.maze, @state, none)
+  }
 
   if @is_won() { return [] }
   search.shortest_escape(@puzzle.maze, @state)
