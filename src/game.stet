@@ -13,6 +13,11 @@ spec fn belongs(puzzle: Puzzle, state: State) -> Bool {
     and state.water.sum() == puzzle.start.water.sum()
 }
 
+// After this many moves, there's no way to finish under par.
+spec fn cannot_beat_par(puzzle: Puzzle, state: State, move_count: Int) -> Bool {
+  not search.can_escape(puzzle.maze, state, none, puzzle.par - move_count - 1)
+}
+
 // `past` has the state before each move, and `path` is the way that the ball came in the last one.
 pub type Game {
   pub readonly puzzle: Puzzle,
@@ -25,6 +30,9 @@ pub type Game {
   claim belongs(@puzzle, @state)
   claim every earlier in @past { belongs(@puzzle, earlier) }
 
+  claim cannot_beat_par(@puzzle, @state, @past.size)
+  claim every at, earlier in @past { cannot_beat_par(@puzzle, earlier, at) }
+
 pub fn Game.new(take puzzle: Puzzle) -> Game {
   claim result.puzzle == puzzle and result.state == puzzle.start and result.past.is_empty()
 
@@ -34,7 +42,14 @@ pub fn Game.new(take puzzle: Puzzle) -> Game {
 
 pub fn Game.move_count(self) -> Size { @past.size }
 
-pub fn Game.is_won(self) -> Bool { moves.is_out(@puzzle.maze, @state) }
+pub fn Game.is_won(self) -> Bool {
+  claim result == (@puzzle.maze.tile(@state.ball) is :exit)
+
+  // No game is won under par, whatever was played and taken back.
+  claim if result { @move_count() >= @puzzle.par }
+
+  moves.is_out(@puzzle.maze, @state)
+}
 
 pub fn Game.play(edit self, action: Action) {
   claim succeeds == (not (old self).is_won() and moves.is_legal(@puzzle.maze, old @state, action))

@@ -29,6 +29,9 @@ pub type Puzzle { pub readonly maze: Maze, pub readonly start: State, pub readon
   // The ball begins under water, and can't get anywhere by itself.
   claim ball.is_wet(@maze, @start, @start.ball) and ball.is_at_rest(@maze, @start, @start.ball)
 
+  // It can be solved in par, and in no fewer.
+  claim search.takes_exactly(@maze, @start, none, @par)
+
   // Every way out takes both a rise and a fall.
   claim search.is_trapped(@maze, @start, Direction.up)
   claim search.is_trapped(@maze, @start, Direction.down)
