@@ -1,3 +1,5 @@
+import ./ball { State }
+import ./draw
 import ./maze { Maze, Pump, Spot }
 import ./picture
 import ./puzzle { Puzzle }
@@ -8,6 +10,65 @@ test "every maze passes the check" {
   set_time_limit(120s)
   design = all[each(0..all.size)]
   expect Puzzle(design).par == design.par
+}
+
+// The proofs take a maze's squares, gates and levels as given. These tests tie them to its picture.
+test "each maze is drawn with the walls, slopes, gates and ball of its picture" {
+  design = all[each(0..all.size)]
+  opened = Puzzle(design)
+  drawn = draw.draw(opened.maze, opened.start, [opened.start.ball])
+  expect drawn.size == design.picture.lines().size
+  for row, line in design.picture.lines() {
+    shown = drawn[row].char_list()
+    expect shown.size == 3 * line.size
+    for column, mark in line.char_list() {
+      middle = shown[3 * column + 1]
+      expect match mark {
+        '#' => middle == '█'
+        '*' => middle == 'U'
+        ' ' => middle is ' ' | '~' | '_'
+        else => middle == mark
+      }
+    }
+  }
+}
+
+test "a square is under water just when its row and those below it are full" {
+  design = all[each(0..all.size)]
+  walls = picture.read_maze(design.picture, design.pumps)
+  for row, tiles in walls.tiles {
+    for column, tile in tiles {
+      :room(chamber) = tile else continue
+      spot = Spot { row, column }
+      needed = walls.tiles[row..].sum(line => line.count(other => other == tile))
+      capacity = walls.tiles.sum(line => line.count(other => other == tile))
+      expect walls.chambers[chamber].capacity() == capacity
+      for buckets in 0..=capacity {
+        state = State { ball: spot, water: List.filled(walls.chambers.size, buckets), is_open: [] }
+        expect ball.is_submerged(walls, state, spot) == (buckets >= needed)
+      }
+    }
+  }
+}
+
+test "two chambers touch only at a gate, which joins just those two" {
+  design = all[each(0..all.size)]
+  walls = picture.read_maze(design.picture, design.pumps)
+  for row, tiles in walls.tiles {
+    for column, tile in tiles {
+      spot = Spot { row, column }
+      rooms = [(-1, 0), (0, -1), (0, 1), (1, 0)]
+        .map(((rows, columns)) => walls.tile(spot.shifted(rows, columns)))
+        .filter(other => other is :room(_))
+
+      if tile is :room(_) { expect rooms.all(other => other == tile) }
+      if tile is :gate(number) {
+        gate = walls.gates[number]
+        expect gate.spot == spot and rooms == [:room(gate.first), :room(gate.second)]
+        expect (gate.kind is :hatch) == (walls.tile(spot.shifted(1, 0)) is :room(_))
+      }
+    }
+  }
 }
 
 // What follows is a slow model of the water's rule. It works from the squares, in exact fractions.
