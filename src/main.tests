@@ -74,6 +74,10 @@ test "what can't be done is explained" with scenarios {
     expect last_line("9") == "This maze has no such gate."
     expect last_line("zy") == "This maze has no such pump. Each pump only runs one way."
     expect last_line("cb,cb") == "There's no water in C to pump."
+    expect last_line("maze 5,ad,ad") == "D is full."
+    expect last_line("1,open 1") == "That gate is already open."
+    expect last_line("close 1") == "That gate is already closed."
+    expect last_line("maze 5,ad,1,2,3,3") == "The ball is in the way."
     expect last_line("undo") == "There's no move to take back."
     expect last_line("maze 8") == "The mazes go from 1 to 7."
     expect last_line("maze 7,next") == "This is the last maze. Type `mazes` to see them all."
@@ -96,6 +100,23 @@ test "the list of mazes keeps the best score" with scenarios {
       "\n  1  The Shallow End    par  3   3 moves, right on par\n> 2  The U-Bend         par  6\n"
     )
   })
+}
+
+test "the last maze can be won first, and then the rest are offered" with scenarios {
+  with_game(() => {
+    expect last_line("maze 7,1,bc,1,2,2,1,bc,2,3,de,bc,3,4")
+      == "The ball is free in 13 moves, right on par! Type `mazes` for the rest."
+  })
+}
+
+test "going to a maze starts it afresh, and a blank line draws it again" {
+  var player = Session(0)
+  fresh = player.answer("look")
+  _ = player.answer("1")
+  expect player.answer("") == player.answer("look") and player.answer("") != fresh
+  if each(false, true) { _ = player.answer("next") }
+  expect player.answer("maze 1") == fresh
+  expect player.answer("undo") == "There's no move to take back."
 }
 
 test "the command line can choose the first maze" with scenarios {
@@ -170,6 +191,42 @@ test "whatever is typed, the screen shows one ball and all of the water" (
     expect screen.count("(o)") == 1
     expect water_shown(screen) == designs.all[index].water.sum()
   }
+}
+
+fn water_and_gates(screen: Str) -> Text {
+  screen.lines().filter(line => line.starts_with("Water") or line.starts_with("Gates")).join("\n")
+}
+
+test "whatever is typed, the screen counts just the moves that changed it and still stand" (
+  choice: u8,
+  lines: List<Typed>,
+) {
+  set_time_limit(120s)
+  var player = Session(Int(choice) % designs.all.size)
+  var history: List<Text> = [water_and_gates(player.answer("look"))]
+  for typed in lines {
+    _ = player.answer(typed.line)
+    screen = player.answer("look")
+    match typed {
+      :undo => history.truncate(max(history.size - 1, 1))
+      :restart => history.truncate(1)
+      else => if history.last() != water_and_gates(screen) { history.push(water_and_gates(screen)) }
+    }
+
+    expect history.last() == water_and_gates(screen)
+    expect screen.contains("\nMoves  {history.size - 1}, par")
+  }
+}
+
+test "there's no color if NO_COLOR is set" with scenarios {
+  with_game(() => {
+    player = start_command("NO_COLOR=1", has_terminal: true)
+    expect becomes_true(1s, () => player.terminal_output().contains("Moves  0, par 3"))
+    expect not player.terminal_output().contains("\u{1b}")
+
+    player.type_text("quit\n")
+    expect player.wait_for_exit(1s) == 0
+  })
 }
 
 test "on a terminal, each line is answered as it's typed, in color" with scenarios {

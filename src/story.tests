@@ -113,5 +113,13 @@ test "after any move, a ball above the water is aground just if it's on somethin
   })
 }
 
+test "after any move, each sentence fits on a line of 80 columns" {
+  set_time_limit(120s)
+  tour.for_every_turn(turn => {
+    expect tell_water(turn.action, turn.before, turn.move.state).size <= 80
+    expect tell_ball(turn.maze, turn.move.state, turn.move.path).size <= 80
+  })
+}
+
 expect tell_score(3, 3) == "3 moves, right on par"
 expect tell_score(5, 3) == "5 moves, 2 over par"
