@@ -118,8 +118,6 @@ pub proof fn has_one_path(maze: Maze, state: State, one: [Spot], other: [Spot]) 
 
   spec common = min(one.size, other.size)
   agree_up_to(maze, state, one, other, common - 1)
-  if one.size > common { prove must_go(maze, state, one[common - 1], one[common]) }
-  if other.size > common { prove must_go(maze, state, other[common - 1], other[common]) }
 }
 
 // A ball at rest isn't under water with nothing above it, or in the air with nothing below it.
@@ -128,8 +126,6 @@ pub proof fn never_hangs(maze: Maze, state: State, spot: Spot, beside: Spot) {
   require beside.column == spot.column, is_passable(maze, state.is_open, beside)
   claim if beside.row == spot.row - 1 { not is_wet(maze, state, spot) }
   claim if beside.row == spot.row + 1 { is_wet(maze, state, spot) or is_wet(maze, state, beside) }
-
-  prove not must_go(maze, state, spot, beside)
 }
 
 // Returns each square that the ball visits, from where it is to where it comes to rest. A falling
@@ -158,11 +154,8 @@ fn drift(maze: Maze, state: State, direction: Direction, edit path: List<Spot>) 
     or not is_wet(maze, state, path[path.size - 1])
 
   var spot = path[path.size - 1]
-  spec start = spot
   while step(maze, state, spot, direction) is some(next) {
     invariant path.last() == spot
-    invariant follows_rule(maze, state, path)
-    invariant direction is :up or spot == start or not is_wet(maze, state, spot)
     decreases (rows_ahead(maze, spot, direction), columns_ahead(maze, spot, direction))
 
     path.push(next)

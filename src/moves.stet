@@ -74,8 +74,6 @@ pub proof fn has_one_outcome(maze: Maze, before: State, action: Action, one: Mov
   require is_move(maze, before, action, one), is_move(maze, before, action, other)
   claim one == other
 
-  prove State { ..one.state, ball: before.ball } == State { ..other.state, ball: before.ball }
-
   ball.has_one_path(maze, State { ..one.state, ball: before.ball }, one.path, other.path)
 }
 

@@ -81,12 +81,10 @@ pub fn shortest_escape(maze: Maze, start: State, banned: Direction? = none) -> L
   seen.add(start)
   while next < visits.size {
     invariant 0 <= next <= visits.size and is_linked(visits) and is_visited(visits, start, 0)
-    invariant every visit in visits { is_genuine(maze, start, banned, visit) }
-    invariant is_in_order(visits, next)
-    invariant every state in seen {
-      any visit in visits { visit.state == state }
-    }
+    invariant is_in_order(visits, next) and are_visited(visits, seen)
 
+    // Each visit's route really leads to it, and every move from a finished one has been tried.
+    invariant every visit in visits { is_genuine(maze, start, banned, visit) }
     invariant every at in 0..next { is_explored(maze, banned, visits, visits[at]) }
 
     choices = options(maze, visits[next].state, banned)
@@ -95,11 +93,7 @@ pub fn shortest_escape(maze: Maze, start: State, banned: Direction? = none) -> L
     for at, option in choices {
       invariant visits_before.is_prefix_of(visits) and is_linked(visits)
       invariant every visit in visits { is_genuine(maze, start, banned, visit) }
-      invariant is_in_order(visits, next)
-      invariant every state in seen {
-        any visit in visits { visit.state == state }
-      }
-
+      invariant is_in_order(visits, next) and are_visited(visits, seen)
       invariant every earlier in 0..at {
         is_known(maze, visits, choices[earlier].move, here.route.size + 1)
       }
@@ -119,7 +113,6 @@ pub fn shortest_escape(maze: Maze, start: State, banned: Direction? = none) -> L
       visits.push(Visit { state, reached_by: (next, option.action), route: proof_only(route) })
     }
 
-    proof all_stay_explored(maze, banned, visits_before, visits, next)
     prove is_explored(maze, banned, visits, here)
     next += 1
   }
@@ -143,11 +136,6 @@ fn options(maze: Maze, state: State, banned: Direction?) -> List<Option> {
   actions = moves.all_actions(maze, state)
   var found = List<Option>()
   for at, action in actions {
-    invariant every option in found {
-      is_allowed(maze, state, banned, option.action, option.move)
-        and moves.is_sound(maze, option.move.state)
-    }
-
     invariant every earlier in 0..at { is_listed(maze, state, banned, actions[earlier], found) }
 
     move = moves.act(maze, state, action) catch moves.Refusal(_) { continue }

@@ -163,8 +163,6 @@ pub proof fn is_level_at_each_gate(
 
   reaches_itself(maze, is_open, water, from)
   reaches_further(maze, is_open, water, from, from, to)
-  prove not can_drain(maze, is_open, water, from)
-  prove not can_run(maze, is_open, water, from, to)
 }
 
 // How many of a chamber's buckets come above the height.

@@ -24,13 +24,9 @@ pub fn settle(maze: Maze, is_open: [Bool], edit water: List<Int>) {
     proof route_has_open_ends(maze, is_open, water, flow.from, flow.to)
     proof energy_falls(maze, is_open, water, flow.from, flow.to)
     proof settles_by(maze, is_open, water, flow.from, flow.to)
-    spec after = with_bucket_moved(water, flow.from, flow.to)
     water[flow.from] -= 1
     water[flow.to] += 1
-    prove water == after
   }
-
-  proof stays_settled(maze, is_open, water)
 }
 
 // A pump moves a bucket at a time, and the water settles after each. It stops when its source is
@@ -164,15 +160,12 @@ fn reach(maze: Maze, is_open: [Bool], water: [Int], from: Size) -> List<Bool> {
   reached[from] = true
   proof reaches_itself(maze, is_open, water, from)
   loop {
-    invariant reached.size == water.size and reached[from]
     invariant are_reachable(maze, is_open, water, from, reached)
     decreases reached.count(is_reached => not is_reached)
 
     spec before = reached
     var is_complete = true
     for number, gate in maze.gates {
-      invariant reached.size == water.size and reached[from]
-      invariant are_reachable(maze, is_open, water, from, reached)
       invariant if is_complete {
         reached == before and every earlier in 0..number {
           is_followed(maze, is_open, water, from, reached, earlier)

@@ -20,9 +20,5 @@ proof fn agree_up_to(maze: Maze, state: State, one: [Spot], other: [Spot], last:
   require 0 <= last < min(one.size, other.size)
   claim every at in 0..=last { one[at] == other[at] }
 
-  if last > 0 {
-    agree_up_to(maze, state, one, other, last - 1)
-    prove must_go(maze, state, one[last - 1], one[last])
-    prove must_go(maze, state, other[last - 1], other[last])
-  }
+  if last > 0 { agree_up_to(maze, state, one, other, last - 1) }
 }

@@ -31,6 +31,12 @@ spec fn is_visited(visits: [Visit], state: State, limit: Int) -> Bool {
   any visit in visits { visit.state == state and visit.route.size <= limit }
 }
 
+spec fn are_visited(visits: [Visit], seen: Set<State>) -> Bool {
+  every state in seen {
+    any visit in visits { visit.state == state }
+  }
+}
+
 spec fn is_known(maze: Maze, visits: [Visit], move: Move, limit: Int) -> Bool {
   maze.tile(move.state.ball) is not :exit and is_visited(visits, move.state, limit)
 }
@@ -78,8 +84,6 @@ proof fn leads_further(maze: Maze, start: State, banned: Direction?, visit: Visi
   require leads_to(maze, start, banned, visit.route, visit.state)
   require is_allowed(maze, visit.state, banned, option.action, option.move)
   claim leads_to(maze, start, banned, visit.route + [option.action], option.move.state)
-
-  prove (visit.route + [option.action])[..visit.route.size] == visit.route
 }
 
 // If every visit that takes fewer than `limit` moves is explored, no escape takes only that many.

@@ -40,16 +40,6 @@ proof fn route_has_open_ends(maze: Maze, is_open: [Bool], water: [Int], from: In
   require from != to, can_reach(maze, is_open, water, from, to)
   claim has_gate_below(maze, is_open, from, surface(maze, water, from))
     and has_gate_below(maze, is_open, to, surface(maze, water, from))
-
-  prove every route: Route {
-    if is_route(maze, is_open, water, route, from, to) {
-      has_gate_below(maze, is_open, from, surface(maze, water, from))
-        and has_gate_below(maze, is_open, to, surface(maze, water, from))
-    }
-  } by {
-    prove can_cross(maze, is_open, water, from, from, route.chambers[1])
-    prove can_cross(maze, is_open, water, from, route.chambers[route.chambers.size - 2], to)
-  }
 }
 
 spec fn are_reachable(
@@ -135,7 +125,6 @@ proof fn stays_reached(
   spec last = chambers.size - 1
   if last > 0 {
     stays_reached(maze, is_open, water, from, reached, chambers[..last])
-    prove can_cross(maze, is_open, water, from, chambers[last - 1], chambers[last])
   }
 }
 
@@ -189,11 +178,6 @@ proof fn settles_by(maze: Maze, is_open: [Bool], water: [Int], from: Int, to: In
   prove chambers[from] == from and chambers[to] == to
   prove chambers.find_where(one => runs_first(maze, is_open, water, one)) == from
   prove chambers.find_where(one => is_lowest(maze, is_open, water, from, one)) == to
-}
-
-proof fn stays_settled(maze: Maze, is_open: [Bool], water: [Int]) {
-  require is_settled(maze, is_open, water)
-  claim settled(maze, is_open, water) == water
 }
 
 proof fn flow_never_climbs(
