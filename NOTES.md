@@ -6,16 +6,20 @@ SPEC.md is a short brief, so these were decided here. The owner may want them ot
   pumping would leave little to puzzle over.
 - Does the ball move while the water does? No. It waits until the water has settled, which is the
   order that SPEC.md gives.
+- When does a pump stop, if its water can run back through open gates? At the first bucket that
+  leaves all the water where it was, so its source needn't be dry or its target full.
 - What is par? The fewest moves that free the ball.
 
 ## Rules that must always hold
 1. No water appears or vanishes, and no chamber holds more than fits.
 2. Connected pools settle by one rule: while any bucket of water can get lower through open gates,
-   the highest such bucket runs to the lowest place that it can reach. A closed gate holds it back.
+   the highest such bucket runs to the lowest place that it can reach. A closed gate holds it back,
+   and it never climbs above where it began.
 3. The ball never passes through a wall, a slope or a closed gate, and no gate closes on it.
 4. The ball only rises while it's under water, only falls while it's dry, and always comes to rest.
 5. Every maze can be solved in par and no fewer, and never without both a rise and a fall.
-6. Only a move that changes something is counted.
+6. Every legal move is accepted, and works no gate but the one that it names. Only a move that
+   changes something is counted.
 
 ## Other rules
 - Water moves in whole buckets, so joined pools can end up to a bucket apart. A bucket stays put if
@@ -24,7 +28,10 @@ SPEC.md is a short brief, so these were decided here. The owner may want them ot
   round. That limit cuts no pump short in the seven mazes.
 - A pump that would leave all the water where it was is refused.
 - All gates begin closed, and hold no water themselves. The ball can rest in an open one.
-- Where two slopes face each other, the ball stops in the notch.
+- A ball in a gate is under water only if there's water right up to the gate on both sides.
+- A dry ball never rolls into a full row. It stops beside it.
+- A path that turns back is told a leg at a time, as in "falls 7 and rolls 3 right, then rolls 2
+  left". A dry ball on anything solid, even a closed hatch, is said to be aground.
 - Undo takes a move off the count, and hints cost nothing.
 - Any maze can be played at any time, and going to one starts it afresh. Scores aren't saved.
 - A blank line draws the maze again, and the end of the input ends the game with exit code 0.

@@ -38,26 +38,44 @@ Here is the first maze after `open 1`:
   source is dry, when its target is full, or when a bucket runs straight back through open gates.
 - **The ball** moves once the water has settled. It rises if it's in a full row (`~~~`), and
   otherwise falls until it lands or floats. A slope sends a rising ball to its high side, and a
-  falling ball to its low side.
+  falling ball to its low side. Where two slopes face each other, it stops in the notch.
 - **Par** is the fewest moves that free the ball.
 
 To add a maze, draw it in src/designs.stet. The tests refuse one that fails the check below.
 
 ## What's proved, checked and tested
 Proved, for any maze and any moves:
-- The total amount of water never changes, and no chamber holds more than fits.
-- Settling always ends. Afterward, no open gate has water above its sill on one side that could get
-  lower on the other. A chamber whose gates are all closed keeps its water, unless it's pumped.
-- The ball goes one square at a time, and never into a wall, a slope or a closed gate. No gate closes
-  on it. It only rises from under water, only falls when it's dry, and always stops.
-- A refused move changes nothing, a counted one changes something, and undo brings back the state
-  before the last move.
-- If the search finds no way out, there is none. Hints and the check below rely on this.
+- **Water.** The total never changes, and no chamber holds more than fits. Settling always ends, and
+  gives just what the rule above does, bucket by bucket. Afterward no bucket can get lower by any
+  route, however many filled chambers it crosses. Settling never leaves more water above any height
+  than there was, and never siphons any into or out of a chamber whose open gates are above all the
+  water. A chamber whose gates are all closed keeps its water, unless it's pumped.
+- **Pumps.** A pump stops just when the rule above says, or once it has moved as many buckets as the
+  maze has. If all the gates at either end are closed, it runs until the source is dry or the target
+  is full.
+- **The ball** goes one square at a time, and never into a wall, a slope or a closed gate. No gate
+  closes on it. It only rises from under water, only falls when it's dry, and takes each slope to
+  the side that the rule gives. It always stops, and not before the rule says: it's never left under
+  water with nothing above it, or in the air with nothing below it.
+- **Moves.** A move is accepted just if the ball isn't out yet and it opens a closed gate, closes an
+  open one that the ball isn't in, or runs one of the maze's pumps and so moves some water. It works
+  no gate but the one that it names. A refused move changes nothing, a counted one changes
+  something, and undo brings back the state before the last move.
+- **The search,** which gives the hints, returns a way out that works, and none is shorter. If it
+  finds none, there is none. No game is won in fewer moves than par.
 
-Checked each time that a maze is opened, by that search: the ball begins trapped under water, par is
-the length of the search's escape, and there's no escape without a rise, and none without a fall.
+Checked each time that a maze is opened: the ball begins at rest under water, the maze can be solved
+in par and no fewer, and there's no escape without a rise, and none without a fall. It's proved that
+a maze which passes has all of that. That these seven do pass is tested.
 
-Only tested: which bucket runs first and how far it can reach (against a slow model), how much a
-pump moves, which way slopes send the ball and where it stops, that legal moves are accepted, and
-that the search's escape works and is the shortest. So are reading the mazes' pictures into squares
-and water levels, the commands, and all that's printed.
+Where the proofs stop:
+- They begin with a maze's squares, gates and water levels. Reading those from its picture, and
+  looking up a square, are only tested.
+- They end with the game's state. Reading the commands, passing them to the game, the scorecard and
+  all that's printed are only tested. For the sentence about the ball, it's proved that its legs add
+  up to all the squares that the ball went in each direction. Their order and words are only tested.
+- They say nothing of a call that panics, or that the search ends.
+
+The tests make every move that can be made in the seven mazes, about 106,000 in all. None panics,
+the water always agrees with a slow model whose pumps have no limit, and the sentence about the ball
+agrees with its path. test/play.sh plays each maze through the built program.
