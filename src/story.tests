@@ -1,4 +1,3 @@
-import arrays
 import ./maze { Pump }
 import ./picture
 import ./tour
@@ -60,9 +59,9 @@ test "a path that turns back is told a leg at a time" {
 }
 
 // Reads the sentence back, as the squares that the ball went up, down, left and right.
-fn squares_told(sentence: Str) -> [Int; 4] {
+fn squares_told(sentence: Str) -> List<Int> {
   words = sentence.words().map(word => "{word.trim_chars(ascii_set(".,"))}")
-  var squares = [0; 4]
+  var squares = List.filled(4, 0)
   for at, word in words {
     count = word.to_int() else continue
     match [words[at - 1][..], words[at + 1][..]] {
@@ -85,8 +84,7 @@ test "after any move, the sentence tells every square of the ball's path" {
       (path[at + 1].row - path[at].row, path[at + 1].column - path[at].column)
     })
 
-    squares =
-      arrays.map([(-1, 0), (1, 0), (0, -1), (0, 1)], way => steps.count(step => step == way))
+    squares = [(-1, 0), (1, 0), (0, -1), (0, 1)].map(way => steps.count(step => step == way))
     expect squares_told(tell_ball(turn.maze, turn.move.state, path).cut_text(" gate").0) == squares
   })
 }
