@@ -57,6 +57,13 @@ test "a pump stops when its target spills back into its source, as the rules say
   })
 }
 
+test "where A and C tie for a bucket, A has it, as the rules say" with scenarios {
+  with_game(() => {
+    expect transcript("maze 4,1,2,ec,3").contains("Water  A 8/12   B 12/12   C 13/21")
+    expect transcript("rules").contains("first letter")
+  })
+}
+
 test "a win is scored against par, and mistakes and undone moves don't count" with scenarios {
   with_game(() => {
     on_par = "The ball is free in 3 moves, right on par! Type `next` to go on."
