@@ -1,6 +1,7 @@
 import ./ball { State }
 import ./draw
 import ./maze { Maze, Pump, Spot }
+import ./pages
 import ./picture
 import ./puzzle { Puzzle }
 import ./tour
@@ -124,28 +125,42 @@ fn places(
 
 data Run { from: Size, to: Size, height: Fraction, landing: Fraction }
 
-fn Run.goes_before(self, other: Run) -> Bool {
-  if other.height.is_below(@height) { return true }
-  @from == other.from and @landing.is_below(other.landing)
+// Every way in which a bucket can get lower.
+fn runs(walls: Maze, is_open: [Bool], pools: [Int]) -> List<Run> {
+  var found = List<Run>()
+  for from in 0..pools.size {
+    height = surface(walls, from, pools[from]) else panic("the water fits")
+    for to in places(walls, is_open, pools, height, [from]) {
+      landing = surface(walls, to, pools[to] + 1) else continue
+      if pools[from] > 0 and landing.is_below(height) {
+        found.push(Run { from, to, height, landing })
+      }
+    }
+  }
+
+  found
+}
+
+// The model may only choose between chambers in a way that the player has been told of.
+fn choose(chambers: [Size]) -> Size {
+  first = chambers.min() else panic("some chamber is the highest, and some place the lowest")
+  expect chambers.all(chamber => chamber == first) or pages.rules.contains("first letter")
+  first
 }
 
 fn model_settle(walls: Maze, is_open: [Bool], start: [Int]) -> List<Int> {
   var pools = copy start
   loop {
-    var first: Run? = none
-    for from in 0..pools.size {
-      height = surface(walls, from, pools[from]) else panic("the water fits")
-      for to in places(walls, is_open, pools, height, [from]).sorted() {
-        landing = surface(walls, to, pools[to] + 1) else continue
-        run = Run { from, to, height, landing }
-        if pools[from] == 0 or not landing.is_below(height) { continue }
-        if first is not some(other) or run.goes_before(other) { first = run }
-      }
-    }
+    possible = runs(walls, is_open, pools)
+    if possible.is_empty() { return pools }
 
-    run = first else return pools
-    pools[run.from] -= 1
-    pools[run.to] += 1
+    highest = possible.filter(run => not possible.any(other => run.height.is_below(other.height)))
+    from = choose(highest.map(run => run.from))
+    ways = highest.filter(run => run.from == from)
+    lowest = ways.filter(run => not ways.any(other => other.landing.is_below(run.landing)))
+    to = choose(lowest.map(run => run.to))
+    pools[from] -= 1
+    pools[to] += 1
   }
 }
 
