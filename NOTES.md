@@ -14,7 +14,7 @@ SPEC.md is a short brief, so these were decided here. The owner may want them ot
 1. No water appears or vanishes, and no chamber holds more than fits.
 2. Connected pools settle by one rule: while any bucket of water can get lower through open gates,
    the highest such bucket runs to the lowest place that it can reach. A closed gate holds it back,
-   and it never climbs above where it began.
+   and it never climbs above where it began. A tie between chambers goes to the first letter.
 3. The ball never passes through a wall, a slope or a closed gate, and no gate closes on it.
 4. The ball only rises while it's under water, only falls while it's dry, and always comes to rest.
 5. Every maze can be solved in par and no fewer, and never without both a rise and a fall.
@@ -23,7 +23,7 @@ SPEC.md is a short brief, so these were decided here. The owner may want them ot
 
 ## Other rules
 - Water moves in whole buckets, so joined pools can end up to a bucket apart. A bucket stays put if
-  it would end no lower, and a tie between chambers goes to the first letter.
+  it would end no lower.
 - A pump never moves more buckets in one go than the maze has, in case the water goes round and
   round. That limit cuts no pump short in the seven mazes.
 - A pump that would leave all the water where it was is refused.

@@ -34,6 +34,7 @@ Here is the first maze after `open 1`:
 - **Water.** A square holds one bucket, and a chamber fills from the bottom up. While any bucket can
   get lower through open gates, the highest such bucket runs to the lowest place that it can reach.
   It never climbs above where it began, and only crosses a chamber that's filled to the next gate.
+  In a tie, the chamber with the first letter gives or gets it.
 - **Pumps** run one way, a bucket at a time, and the water settles after each. A pump stops when its
   source is dry, when its target is full, or when a bucket runs straight back through open gates.
 - **The ball** moves once the water has settled. It rises if it's in a full row (`~~~`), and

@@ -26,7 +26,8 @@ pub const rules = `
           While any bucket can get lower through open gates, the highest such
           bucket runs to the lowest place it can reach. It never climbs above
           where it began, and only crosses a chamber that's filled to the next
-          gate. So joined pools find one level. No water is ever lost.
+          gate. In a tie, the chamber with the first letter gives or gets it.
+          So joined pools find one level, to a bucket. No water is ever lost.
   Pumps   A pump runs one way, until its source is dry, its target is full, or
           the water that it moves runs straight back through open gates.
   Ball    Once the water has settled, the ball rises if it's in a full row, and
