@@ -64,6 +64,14 @@ test "where A and C tie for a bucket, A has it, as the rules say" with scenarios
   })
 }
 
+test "a dry ball on a slope stops beside a full row, as the rules say" with scenarios {
+  with_game(() => {
+    expect last_line("maze 6,3,ad,ba,ad,1,1,3,ba,3,3,2")
+      == "The ball rolls 1 right. It's in gate 2."
+    expect transcript("rules").contains("beside a full row")
+  })
+}
+
 test "a win is scored against par, and mistakes and undone moves don't count" with scenarios {
   with_game(() => {
     on_par = "The ball is free in 3 moves, right on par! Type `next` to go on."
