@@ -8,6 +8,9 @@ SPEC.md is a short brief, so these were decided here. The owner may want them ot
   order that SPEC.md gives.
 - When does a pump stop, if its water can run back through open gates? At the first bucket that
   leaves all the water where it was, so its source needn't be dry or its target full.
+- Does a dry ball roll down a slope into a full row? No. It stops at the water's edge, though SPEC.md
+  says only that it "rolls down slanted floors when dry". That happens just at gate 2 of maze 6, as
+  after `3 ad ba ad 1 1 3 ba 3 3 2`. It could roll in and then rise, which would change no par.
 - What is par? The fewest moves that free the ball.
 
 ## Rules that must always hold
@@ -28,8 +31,6 @@ SPEC.md is a short brief, so these were decided here. The owner may want them ot
   round. That limit cuts no pump short in the seven mazes.
 - A pump that would leave all the water where it was is refused.
 - All gates begin closed, and hold no water themselves. The ball can rest in an open one.
-- A ball in a gate is under water only if there's water right up to the gate on both sides.
-- A dry ball never rolls into a full row. It stops beside it.
 - A path that turns back is told a leg at a time, as in "falls 7 and rolls 3 right, then rolls 2
   left". A dry ball on anything solid, even a closed hatch, is said to be aground.
 - Undo takes a move off the count, and hints cost nothing.

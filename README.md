@@ -39,7 +39,8 @@ Here is the first maze after `open 1`:
   source is dry, when its target is full, or when a bucket runs straight back through open gates.
 - **The ball** moves once the water has settled. It rises if it's in a full row (`~~~`), and
   otherwise falls until it lands or floats. A slope sends a rising ball to its high side, and a
-  falling ball to its low side. Where two slopes face each other, it stops in the notch.
+  falling ball to its low side. Where two slopes face each other, it stops in the notch. In a gate,
+  it's dry unless there's water right up to both sides, and a dry ball stops beside a full row.
 - **Par** is the fewest moves that free the ball.
 
 To add a maze, draw it in src/designs.stet. The tests refuse one that fails the check below.

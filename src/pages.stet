@@ -33,7 +33,9 @@ pub const rules = `
   Ball    Once the water has settled, the ball rises if it's in a full row, and
           otherwise falls until it lands or floats. A slope above a rising ball
           sends it to the high side, and one below a falling ball sends it to
-          the low side. Flat ceilings, flat floors and closed gates stop it.
+          the low side. Walls, flat ceilings, flat floors, closed gates and the
+          notch between two slopes stop it. In a gate, it's dry unless there's
+          water right up to both sides, and a dry ball stops beside a full row.
   Par     Each gate or pump that you work is a move. Par is the fewest that can
           free the ball, and every maze takes both a fall and a rise.
   `
