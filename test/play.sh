@@ -1,6 +1,6 @@
 #!/bin/sh
-# Plays the built game: through every maze, over a pair of pipes, and with input that no player
-# would type.
+# Plays the built game: through every maze, over a pair of pipes, with input that no player would
+# type, and with output that can't be written.
 set -e
 
 # These solutions were worked out apart from the program's own search.
@@ -30,6 +30,18 @@ wait $!
 { head -c 20000000 /dev/zero | tr '\0' x; printf '\n\377\376\n1\n'; } | "$PROGRAM" > played
 test "$(grep -c "That isn't a command" played)" = 2
 grep -q '^Moves  1, par 3' played
+
+# The game ends once its answers can't be written, though its input is still open: with a message
+# if the disk is full, and quietly if the reader has gone.
+timeout 10 "$PROGRAM" < typed > /dev/full 2> complaint &
+exec 3> typed
+wait $! || echo $? > status
+exec 3>&-
+test "$(cat status)" = 101
+grep -q 'standard output' complaint
+yes look | { timeout 10 "$PROGRAM" 2> complaint || echo $? > status; } | head -n 1 > played
+test "$(cat status)" = 141
+test ! -s complaint
 
 # A very long game keeps its count and its water.
 { yes 1 | head -n 50000; echo cb; } | "$PROGRAM" | tail -n 7 > played
