@@ -36,4 +36,6 @@ SPEC.md is a short brief, so these were decided here. The owner may want them ot
 - Undo takes a move off the count, and hints cost nothing.
 - Any maze can be played at any time, and going to one starts it afresh. Scores aren't saved.
 - A blank line draws the maze again, and the end of the input ends the game with exit code 0.
+- The game ends at once if it can't read, with exit code 1, or can't write, with 101. If the reader
+  of its output has gone, it ends quietly with 141.
 - The maze is in color only on a terminal that has color, and not if NO_COLOR is set.

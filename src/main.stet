@@ -21,11 +21,17 @@ fn style() -> draw.Style {
 fn main() -> u8 {
   options = cli.read<Options>("beachball") catch e { return cli.report(e) }
   var session = Session(options.maze - 1, style()), input = io.stdin()
-  Console.print(session.greeting())
-  while not session.has_quit {
-    line = input.read_line() catch e { return io.report(1, "beachball: {e}") }
-    Console.print(session.answer((line else break).utf8_lossy()))
-  }
+  var answer = session.greeting()
+  loop {
+    io.write_stdout("{answer}\n") catch e { return report_lost_output(e) }
+    if session.has_quit { return 0 }
 
-  0
+    line = input.read_line() catch e { return io.report(1, "beachball: {e}") }
+    answer = session.answer((line else return 0).utf8_lossy())
+  }
+}
+
+// These are the usual exit codes for a closed pipe, which needs no message, and for lost output.
+fn report_lost_output(error: io.Error) -> u8 {
+  if error.reason is :closed { 141 } else { io.report(101, "beachball: {error}") }
 }
