@@ -33,8 +33,12 @@ pub type Game {
   claim cannot_beat_par(@puzzle, @state, @past.size)
   claim every at, earlier in @past { cannot_beat_par(@puzzle, earlier, at) }
 
+  // The path that's drawn leads to the ball, even after an undo.
+  claim @path.last() == @state.ball
+
 pub fn Game.new(take puzzle: Puzzle) -> Game {
   claim result.puzzle == puzzle and result.state == puzzle.start and result.past.is_empty()
+  claim result.move_count() == 0 and result.path == [puzzle.start.ball]
 
   state = copy puzzle.start
   Game { puzzle, path: [state.ball], state, past: [] }
@@ -59,6 +63,7 @@ pub fn Game.play(edit self, action: Action) {
 
   claim @puzzle == old @puzzle
   claim if fails { self == old self }
+  claim if succeeds { @move_count() == (old self).move_count() + 1 }
   claim if succeeds { @past == old @past + [old @state] and @state != old @state }
   claim if succeeds {
     ball.is_fair_path(@puzzle.maze, State { ..@state, ball: (old @state).ball }, @path)
@@ -77,6 +82,9 @@ pub fn Game.undo(edit self) -> Bool {
   claim result == not (old @past).is_empty()
   claim @puzzle == old @puzzle
   claim if result { old @past == @past + [@state] } else { self == old self }
+  claim if result {
+    @move_count() == (old self).move_count() - 1 and @path == [@state.ball]
+  }
 
   @state = @past.pop() else return false
   @path = [@state.ball]
