@@ -41,6 +41,12 @@ pub data Maze {
 
 // Everything outside the maze counts as wall.
 pub fn Maze.tile(self, spot: Spot) -> Tile {
+  claim if 0 <= spot.row < @tiles.size and 0 <= spot.column < @tiles[spot.row].size {
+    result == @tiles[spot.row][spot.column]
+  } else {
+    result is :wall
+  }
+
   row = @tiles.get(spot.row) else return :wall
   row.get(spot.column) else :wall
 }
