@@ -36,8 +36,17 @@ pub type Puzzle { pub readonly maze: Maze, pub readonly start: State, pub readon
   claim search.is_trapped(@maze, @start, Direction.up)
   claim search.is_trapped(@maze, @start, Direction.down)
 
-// All the gates begin closed.
 pub fn Puzzle.new(design: Design) -> Puzzle {
+  // The par that's checked is the one in the list of mazes.
+  claim if succeeds {
+    result.par == design.par and result.start.water == design.water
+  }
+
+  // All the gates begin closed.
+  claim if succeeds {
+    result.start.is_open.size == result.maze.gates.size and not result.start.is_open.has(true)
+  }
+
   maze = picture.read_maze(design.picture, design.pumps)
   start = State {
     ball: picture.find_ball(design.picture),
