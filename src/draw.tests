@@ -1,5 +1,6 @@
 import ./moves
 import ./picture
+import ./tour
 
 const pool = `
   ######*#
@@ -53,4 +54,54 @@ test "color adds nothing but a terminal's codes" {
 
   stripped = colored.split('\u{1b}').filter_map(piece => piece.cut('m').1).join("")
   expect stripped == draw(walls(), start(), [start().ball]).join("\n")
+}
+
+// Reads a drawing back, as the middle character of each square that has more than wall or water.
+fn marks(drawn: [Text]) -> Map<Spot, Char> {
+  var found = Map<Spot, Char>()
+  for row, line in drawn {
+    for at, mark in line.char_list() {
+      if at % 3 == 1 and mark is not '█' | '/' | '\\' | '~' | '_' | ' ' {
+        found[Spot { row, column: at / 3 }] = mark
+      }
+    }
+  }
+
+  found
+}
+
+table pointed_at(mark: Char) -> (Int, Int)? {
+  '^'  => (-1, 0)
+  'v'  => (1, 0)
+  '<'  => (0, -1)
+  '>'  => (0, 1)
+  else => none
+}
+
+test "after any move, arrows lead along the ball's path, and each chamber has its letter" {
+  set_time_limit(120s)
+  tour.for_every_turn(turn => {
+    path = turn.move.path
+    shown = marks(draw(turn.maze, turn.move.state, path))
+    expect shown.get(turn.move.state.ball) == 'o'
+
+    var letters = List<Char>()
+    for spot, mark in shown {
+      :room(chamber) = turn.maze.tile(spot) else continue
+      if pointed_at(mark) is some((rows, columns)) {
+        expect path.find(spot) is some(at) and path.get(at + 1) == spot.shifted(rows, columns)
+      } else if spot != turn.move.state.ball {
+        expect mark == chamber_name(chamber)
+        letters.push(mark)
+
+        // A letter only takes an arrow's place if the path has covered its whole chamber.
+        expect not path.has(spot)
+          or path.count(other => turn.maze.tile(other) == :room(chamber))
+            == turn.maze.chambers[chamber].capacity()
+      }
+    }
+
+    expect path.all(spot => shown.has(spot))
+    expect letters.sorted() == List.filled_by(turn.maze.chambers.size, at => chamber_name(at))
+  })
 }
