@@ -1,5 +1,6 @@
 // These tests run the real main on a simulated machine.
 import server/scenarios { becomes_true, run_command, start_command }
+import ./command { Word }
 
 fn with_game(scene: fn()) { scenarios.run(main, autostart: false, scene) }
 
@@ -111,7 +112,8 @@ test "a hint gives the next move, or says that there's none" with scenarios {
 
 test "the list of mazes keeps the best score" with scenarios {
   with_game(() => {
-    expect transcript("1,1,cb,restart,1,1,1,1,cb,next,mazes").contains(
+    wins = each("1,1,cb,restart,1,1,1,1,cb", "1,1,1,1,cb,restart,1,1,cb")
+    expect transcript("{wins},next,mazes").contains(
       "\n  1  The Shallow End    par  3   3 moves, right on par\n> 2  The U-Bend         par  6\n"
     )
   })
@@ -134,6 +136,13 @@ test "going to a maze starts it afresh, and a blank line draws it again" {
   expect player.answer("undo") == "There's no move to take back."
 }
 
+test "help names every command" {
+  var player = Session(0)
+  help = player.answer("help")
+  expect Word.all.all(word => word is :help or help.contains(word.name))
+  expect help.contains(each("open 1", "close 1", "pump A B", "maze 3"))
+}
+
 test "the command line can choose the first maze" with scenarios {
   with_game(() => {
     expect transcript("", "--maze 3").contains("Maze 3 of 7: Turn of the Tide")
@@ -151,8 +160,11 @@ test "following the hints solves every maze in par, on a screen of 80 by 24" {
   var player = Session(0), last = ""
   for index, design in designs.all {
     _ = player.answer("maze {index + 1}")
-    for _ in 0..design.par {
-      advice = player.answer("hint").split('`').get(1) else panic("a hint quotes a command")
+    for made in 0..design.par {
+      hint = player.answer("hint")
+      expect hint.contains("can be out in {design.par - made} move")
+
+      advice = hint.split('`').get(1) else panic("a hint quotes a command")
       last = player.answer(advice)
       expect fits_the_screen(last) and fits_the_screen(player.answer("look"))
     }

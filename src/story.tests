@@ -111,6 +111,21 @@ test "after any move, a ball above the water is aground just if it's on somethin
   })
 }
 
+test "after any move, the sentence ends with the chamber or gate that the ball is in" {
+  set_time_limit(120s)
+  tour.for_every_turn(turn => {
+    state = turn.move.state
+    sentence = tell_ball(turn.maze, state, turn.move.path)
+    expect match turn.maze.tile(state.ball) {
+      :room(chamber) => sentence.ends_with(" in {chamber_name(chamber)}.")
+        and sentence.contains("under water") == ball.is_submerged(turn.maze, state, state.ball)
+      :gate(gate) => sentence.ends_with("It's in gate {gate + 1}.")
+      :exit => sentence.ends_with("It's out.")
+      :wall | :slope(_) => false
+    }
+  })
+}
+
 test "after any move, each sentence fits on a line of 80 columns" {
   set_time_limit(120s)
   tour.for_every_turn(turn => {
