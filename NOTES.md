@@ -8,9 +8,10 @@ SPEC.md is a short brief, so these were decided here. The owner may want them ot
   order that SPEC.md gives.
 - When does a pump stop, if its water can run back through open gates? At the first bucket that
   leaves all the water where it was, so its source needn't be dry or its target full.
-- Does a dry ball roll down a slope into a full row? No. It stops at the water's edge, though SPEC.md
-  says only that it "rolls down slanted floors when dry". That happens just at gate 2 of maze 6, as
-  after `3 ad ba ad 1 1 3 ba 3 3 2`. It could roll in and then rise, which would change no par.
+- Does a dry ball roll down a slope into a full row? No. It stops at the water's edge, though
+  SPEC.md says only that it "rolls down slanted floors when dry". That happens just at gate 2 of
+  maze 6, as after the moves 3, ad, ba, ad, 1, 1, 3, ba, 3, 3, 2. Letting it roll in would change no
+  maze's par.
 - What is par? The fewest moves that free the ball.
 
 ## Rules that must always hold
@@ -40,4 +41,4 @@ SPEC.md is a short brief, so these were decided here. The owner may want them ot
 - A blank line draws the maze again, and the end of the input ends the game with exit code 0.
 - The game ends at once if it can't read, with exit code 1, or can't write, with 101. If the reader
   of its output has gone, it ends quietly with 141.
-- The maze is in color only on a terminal that has color, and not if NO_COLOR is set.
+- The maze is in color only on a terminal that has color, and not if NO_COLOR has a value.

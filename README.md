@@ -61,23 +61,25 @@ Proved, for any maze and any moves:
   water with nothing above it, or in the air with nothing below it.
 - **Moves.** A move is accepted just if the ball isn't out yet and it opens a closed gate, closes an
   open one that the ball isn't in, or runs one of the maze's pumps and so moves some water. It works
-  no gate but the one that it names. A refused move changes nothing, a counted one changes
-  something, and undo brings back the state before the last move.
+  no gate but the one that it names. A refused move changes nothing. An accepted one changes
+  something and adds one to the count, and undo brings back the state and the count before it.
 - **The search,** which gives the hints, returns a way out that works, and none is shorter. If it
   finds none, there is none. No game is won in fewer moves than par.
 
 Checked each time that a maze is opened: the ball begins at rest under water, the maze can be solved
 in par and no fewer, and there's no escape without a rise, and none without a fall. It's proved that
-a maze which passes has all of that. That these seven do pass is tested.
+a maze which passes has all of that, with the par and the water that it was given, and every gate
+closed. That these seven do pass is tested.
 
 Where the proofs stop:
-- They begin with a maze's squares, gates and water levels. Reading those from its picture, and
-  looking up a square, are only tested.
+- They begin with a maze's squares, gates and water levels. Reading those from its picture is only
+  tested.
 - They end with the game's state. Reading the commands, passing them to the game, the scorecard and
   all that's printed are only tested. For the sentence about the ball, it's proved that its legs add
   up to all the squares that the ball went in each direction. Their order and words are only tested.
 - They say nothing of a call that panics, or that the search ends.
 
 The tests make every move that can be made in the seven mazes, about 106,000 in all. None panics,
-the water always agrees with a slow model whose pumps have no limit, and the sentence about the ball
-agrees with its path. test/play.sh plays each maze through the built program.
+the water always agrees with a slow model whose pumps have no limit, and the arrows and the sentence
+about the ball agree with its path. Whatever stops the ball or breaks a tie is named in `rules`.
+test/play.sh plays each maze through the built program.
