@@ -1,18 +1,14 @@
 # Notes
 
 ## Open questions
-SPEC.md is a short brief, so these were decided here. The owner may want them otherwise.
-- Can any chamber be pumped into any other? No. Each maze has a few one-way pumps, since free
-  pumping would leave little to puzzle over.
-- Does the ball move while the water does? No. It waits until the water has settled, which is the
-  order that SPEC.md gives.
-- When does a pump stop, if its water can run back through open gates? At the first bucket that
-  leaves all the water where it was, so its source needn't be dry or its target full.
-- Does a dry ball roll down a slope into a full row? No. It stops at the water's edge, though
-  SPEC.md says only that it "rolls down slanted floors when dry". That happens just at gate 2 of
-  maze 6, as after the moves 3, ad, ba, ad, 1, 1, 3, ba, 3, 3, 2. Letting it roll in would change no
-  maze's par.
-- What is par? The fewest moves that free the ball.
+The ticket for maze files left these open, so they were decided here. The owner may want them
+otherwise.
+- May a way out be inside the picture? No. "On any edge" is taken to mean that every `*` is on one.
+- May a pump be listed twice? No. "Nine different pumps" is taken to make that a mistake.
+- What's a character in a name or a tip? One Unicode code point. Line separators and the marks that
+  turn text around count as control characters, since they can garble a terminal.
+- How long may a line be? 1,000 bytes, not counting trailing spaces, so that a file with no line
+  ends can't fill the memory. Only a line padded with spaces or zeros could be that long and right.
 
 ## Rules that must always hold
 1. No water appears or vanishes, and no chamber holds more than fits.
@@ -21,9 +17,12 @@ SPEC.md is a short brief, so these were decided here. The owner may want them ot
    and it never climbs above where it began. A tie between chambers goes to the first letter.
 3. The ball never passes through a wall, a slope or a closed gate, and no gate closes on it.
 4. The ball only rises while it's under water, only falls while it's dry, and always comes to rest.
-5. Every maze can be solved in par and no fewer, and never without both a rise and a fall.
+5. Every maze that's played, built in or from a file, can be solved in the par shown and no fewer,
+   and never without both a rise and a fall.
 6. Every legal move is accepted, and works no gate but the one that it names. Only a move that
    changes something is counted.
+7. Water and the ball obey the same rules in any accepted maze. No water leaks from a way out.
+8. No file crashes the game or keeps it checking forever.
 
 ## Other rules
 - Water moves in whole buckets, so joined pools can end up to a bucket apart. A bucket stays put if
@@ -42,3 +41,14 @@ SPEC.md is a short brief, so these were decided here. The owner may want them ot
 - The game ends at once if it can't read, with exit code 1, or can't write, with 101. If the reader
   of its output has gone, it ends quietly with 141.
 - The maze is in color only on a terminal that has color, and not if NO_COLOR has a value.
+- A gauge with no entries says `none`. One that's too long for 80 columns carries on below its first
+  entry, and splits no entry. The sentences below the gauges aren't wrapped.
+- A maze with no tip has no line for it. With ten mazes or more, `mazes` lines up their numbers.
+- A maze file is UTF-8, and may begin with a byte-order mark. Spaces around a name, a tip or an
+  entry don't matter, and two mazes may have the same name. An empty `tip:`, `water:` or `pumps:`
+  line is a mistake.
+- Only one mistake in a file is reported. One about a whole chamber is reported at its letter, or at
+  its first square if it has none. A letter or a number that's skipped counts as something missing.
+- Mistakes come before refusals: the whole file is read, and `--maze` is compared with it, before
+  any maze is checked.
+- `--check` prints each line as soon as it's known, and ends as the game does if it can't write.
