@@ -106,5 +106,23 @@ pub fn gauges(maze: Maze, state: State) -> List<Text> {
 
   pumps = maze.pumps.map(pump => "{chamber_name(pump.from)} to {chamber_name(pump.to)}")
 
-  ["Water  {pools.join("   ")}", "Gates  {gates.join("   ")}", "Pumps  {pumps.join("   ")}"]
+  gauge("Water  ", pools) + gauge("Gates  ", gates) + gauge("Pumps  ", pumps)
+}
+
+const screen_width = 80
+
+// Entries that don't fit on a line carry on below the first one.
+fn gauge(label: Str, entries: [Text]) -> List<Text> {
+  first = entries.first() else return ["{label}none"]
+  var lines: List<Text> = ["{label}{first}"]
+  for entry in entries[1..] {
+    longer = "{lines[lines.size - 1]}   {entry}"
+    if longer.size <= screen_width {
+      lines[lines.size - 1] = longer
+    } else {
+      lines.push("{" ".repeat(label.size)}{entry}")
+    }
+  }
+
+  lines
 }

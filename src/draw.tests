@@ -48,6 +48,25 @@ test "the gauges give each chamber, gate and pump" {
     == ["Water  A 5/6   B 0/5   C 1/3", "Gates  1 closed   2 open", "Pumps  C to B   B to A"]
 }
 
+test "a gauge with no entries says none" {
+  bare = picture.read_maze("##*#\n#Ao#\n####", "")
+  expect gauges(bare, State { ..start(), water: [2], is_open: [] })
+    == ["Water  A 2/2", "Gates  none", "Pumps  none"]
+}
+
+test "a long gauge carries on below its first entry" {
+  expect gauge("Gates  ", List.filled_by(9, gate => "{gate + 1} closed")) == [
+    "Gates  1 closed   2 closed   3 closed   4 closed   5 closed   6 closed",
+    "       7 closed   8 closed   9 closed",
+  ]
+}
+
+test "a gauge may fill all 80 columns, and no more" {
+  wide = "x".repeat(69)
+  expect gauge("Water  ", [wide, "y"]) == ["Water  {wide}   y"]
+  expect gauge("Water  ", [wide, "yz"]) == ["Water  {wide}", "       yz"]
+}
+
 test "color adds nothing but a terminal's codes" {
   colored = draw(walls(), start(), [start().ball], :colored).join("\n")
   expect colored.contains("\u{1b}[1;97;41m(o)\u{1b}[0m")
