@@ -2,21 +2,24 @@
 //
 //     #       a wall                      1 to 9   a gate
 //     / \     a slope                     A to Z   a square that names its chamber
-//     *       the way out                 o        the ball
+//     *       a way out                   o        the ball
 //
 // A blank is any other square of a chamber.
 import ./maze { Chamber, Gate, GateKind, Height, Maze, Pump, Spot, Tile }
 
-pub type PictureError =
-  | ragged
-  | open_edge(Spot)
-  | unknown_square(Spot)
-  | not_one_of(Char)
-  | unnamed_chamber(Spot)
-  | two_names(Char)
-  | two_basins(Char)
-  | misplaced_gate(Char)
-  | bad_pump(Text)
+// What can be wrong at one square. A fault of a whole chamber is put at its letter, if it has one.
+pub table Fault   | message: Str {
+  unknown_square  | `a square has to be one of # / \ * o, a space, 1 to 9 or A to Z`
+  open_edge       | "a square on the edge has to be a wall (#) or a way out (*)"
+  inner_exit      | "a way out has to be on the edge"
+  repeated        | "this is already in the picture, and can only be there once"
+  unnamed_chamber | "this chamber has no letter"
+  two_names       | "this chamber already has another letter"
+  two_basins      | "a ridge divides this chamber's floor, so it would need two water levels"
+  misplaced_gate  | "a gate has to be between two chambers, with walls or slopes on its other sides"
+}
+
+pub type PictureError = at(Spot, Fault) | ragged(row: Size) | missing(Char) | bad_pump(Text)
 
 type Picture { rows: List<Text> }
 
@@ -33,7 +36,7 @@ pub fn read_maze(text: Str, pumps: Str) -> Maze {
     maze.chambers.push(Chamber { label: area[0], levels: levels(area, tiles.size) })
   }
 
-  for index, spot in picture.series('1', '9') { maze.gates.push(read_gate(maze, spot, index)) }
+  for spot in picture.series('1', '9') { maze.gates.push(read_gate(maze, spot)) }
   for word in pumps.words() { maze.pumps.push(read_pump(word, areas.size)) }
   maze
 }
@@ -42,14 +45,30 @@ pub fn find_ball(text: Str) -> Spot { Picture.of(text).only('o') }
 
 fn Picture.of(text: Str) -> Picture {
   picture = Picture { rows: text.lines().map(line => "{line}") }
-  if picture.rows.any(row => row.size != picture.rows[0].size) { fail PictureError.ragged }
+  for row, line in picture.rows {
+    if line.size != picture.rows[0].size { fail PictureError.ragged(row) }
+  }
+
   for spot in picture.spots() {
-    if picture.is_edge(spot) and picture.square(spot) is not '#' | '*' {
-      fail PictureError.open_edge(spot)
+    if fault_of(picture.square(spot), picture.is_edge(spot)) is some(fault) {
+      fail PictureError.at(spot, fault)
     }
   }
 
   picture
+}
+
+pub fn is_in_key(mark: u8) -> Bool { mark is '#' | '/' | '\\' | '*' | '1'..='9' or is_room(mark) }
+
+fn is_room(mark: u8) -> Bool { mark is ' ' | 'o' | 'A'..='Z' }
+
+fn fault_of(mark: u8, is_on_edge: Bool) -> Fault? {
+  match mark {
+    '#' => none
+    '*' => if is_on_edge { none } else { :inner_exit }
+    _ if not is_in_key(mark) => :unknown_square
+    else => if is_on_edge { :open_edge } else { none }
+  }
 }
 
 fn Picture.square(self, spot: Spot) -> u8 { @rows[spot.row][spot.column] }
@@ -57,8 +76,6 @@ fn Picture.square(self, spot: Spot) -> u8 { @rows[spot.row][spot.column] }
 fn Picture.is_edge(self, spot: Spot) -> Bool {
   not (0 < spot.row < @rows.size - 1 and 0 < spot.column < @rows[spot.row].size - 1)
 }
-
-fn Picture.is_room(self, spot: Spot) -> Bool { @square(spot) is ' ' | 'o' | 'A'..='Z' }
 
 fn Picture.spots(self) -> List<Spot> {
   var spots = List<Spot>()
@@ -70,10 +87,11 @@ fn Picture.spots(self) -> List<Spot> {
 }
 
 fn Picture.only(self, mark: u8) -> Spot {
-  [spot] =
-    @spots().filter(each => @square(each) == mark) else fail PictureError.not_one_of(Char(mark))
-
-  spot
+  match @spots().filter(each => @square(each) == mark) {
+    [] => fail PictureError.missing(Char(mark))
+    [spot] => spot
+    [_, second, ..] => fail PictureError.at(second, :repeated)
+  }
 }
 
 // Finds the marks from `first` onward, of which none may be skipped or repeated.
@@ -88,10 +106,9 @@ fn Picture.series(self, first: u8, last: u8) -> List<Spot> {
 fn Picture.chamber_areas(self) -> List<List<Spot>> {
   var areas = List<List<Spot>>()
   for label in @series('A', 'Z') {
-    name = Char(@square(label))
-    if areas.any(area => area.has(label)) { fail PictureError.two_names(name) }
-    area = flood(label, spot => @is_room(spot))
-    if not is_one_basin(area) { fail PictureError.two_basins(name) }
+    if areas.any(area => area.has(label)) { fail PictureError.at(label, :two_names) }
+    area = flood(label, spot => is_room(@square(spot)))
+    if not is_one_basin(area) { fail PictureError.at(label, :two_basins) }
     areas.push(area)
   }
 
@@ -106,8 +123,8 @@ fn Picture.tile(self, spot: Spot, areas: [List<Spot>]) -> Tile {
     '*' => :exit
     '1'..='9' => :gate(Int(@square(spot) - '1'))
     else => {
-      if not @is_room(spot) { fail PictureError.unknown_square(spot) }
-      :room(areas.find_where(area => area.has(spot)) else fail PictureError.unnamed_chamber(spot))
+      chamber = areas.find_where(area => area.has(spot))
+      :room(chamber else fail PictureError.at(spot, :unnamed_chamber))
     }
   }
 }
@@ -146,7 +163,7 @@ fn levels(area: [Spot], row_count: Int) -> List<Height> {
   levels
 }
 
-fn read_gate(walls: Maze, spot: Spot, index: Size) -> Gate {
+fn read_gate(walls: Maze, spot: Spot) -> Gate {
   above = spot.shifted(-1, 0)
   sides = (
     walls.tile(spot.shifted(0, -1)),
@@ -170,7 +187,7 @@ fn read_gate(walls: Maze, spot: Spot, index: Size) -> Gate {
       second,
       sill: walls.floor_of(above),
     }
-    else => fail PictureError.misplaced_gate(Char('1' + u8(index)))
+    else => fail PictureError.at(spot, :misplaced_gate)
   }
 }
 

@@ -27,16 +27,31 @@ test "a bucket raises a narrow row more than a wide one" {
     == [3_000_000, 3_500_000, 4_000_000, 4_333_333, 4_666_666, 5_000_000]
 }
 
-test "a picture that makes no sense is refused" {
-  expect read_maze("###\n#A##\n###", "") fails :ragged
-  expect read_maze("###\n#A \n###", "") fails :open_edge(Spot { row: 1, column: 2 })
-  expect read_maze("####\n#A?#\n####", "") fails :unknown_square(_)
-  expect read_maze("#####\n#A# #\n#####", "") fails :unnamed_chamber(_)
-  expect read_maze("####\n#AB#\n####", "") fails :two_names('B')
-  expect read_maze("#####\n#A#C#\n#####", "") fails :not_one_of('B')
-  expect read_maze("#####\n#A2B#\n#####", "") fails :not_one_of('1')
-  expect read_maze("#####\n#A  #\n# # #\n#####", "") fails :two_basins('A')
-  expect read_maze("####\n#A1#\n####", "") fails :misplaced_gate('1')
+fn at(row: Int, column: Int, fault: Fault) -> PictureError { :at(Spot { row, column }, fault) }
+
+fn error_in(text: Str) -> PictureError? {
+  _ = read_maze(text, "") catch e { return e }
+  none
+}
+
+test "a picture that makes no sense is refused, at the square that's wrong" {
+  expect error_in("###\n#A##\n###") == :ragged(1)
+  expect error_in("###\n#A \n###") == at(1, 2, :open_edge)
+  expect error_in("####\n#A?#\n####") == at(1, 2, :unknown_square)
+  expect error_in("####\n#A*#\n####") == at(1, 2, :inner_exit)
+  expect error_in("#####\n#A# #\n#####") == at(1, 3, :unnamed_chamber)
+  expect error_in("####\n#AB#\n####") == at(1, 2, :two_names)
+  expect error_in("#####\n#A#A#\n#####") == at(1, 3, :repeated)
+  expect error_in("#######\n#A1B1C#\n#######") == at(1, 4, :repeated)
+  expect error_in("#####\n#A#C#\n#####") == :missing('B')
+  expect error_in("#####\n#A2B#\n#####") == :missing('1')
+  expect error_in("#####\n#A  #\n# # #\n#####") == at(1, 1, :two_basins)
+  expect error_in("####\n#A1#\n####") == at(1, 2, :misplaced_gate)
   expect read_maze(small, each("A", "AA", "AD", "ABC")) fails :bad_pump(_)
-  expect find_ball("###\n#A#\n###") fails :not_one_of('o')
+  expect find_ball("###\n#A#\n###") fails :missing('o')
+  expect find_ball("####\n#oo#\n####") fails :at(Spot { row: 1, column: 2 }, :repeated)
+}
+
+test "a way out can be on any edge" {
+  expect read_maze("#*#\n*A*\n#*#", "").tiles.sum(row => row.count(tile => tile is :exit)) == 4
 }
