@@ -1,7 +1,7 @@
 // A puzzle is a maze and its starting state, once they've passed the check.
 import ./ball { Direction, State }
-import ./maze { Maze }
-import ./moves
+import ./maze { Maze, Spot }
+import ./moves { Action }
 import ./picture
 import ./search
 import ./water
@@ -21,9 +21,14 @@ pub type Flaw =
   | ball_not_trapped
   | no_escape
   | wrong_par(fewest_moves: Int)
-  | escapes_without_going(Direction)
+  | escapes_without_going(Direction, route: List<Action>)
 
-pub type Puzzle { pub readonly maze: Maze, pub readonly start: State, pub readonly par: Int }
+pub type Puzzle {
+  pub readonly maze: Maze,
+  pub readonly start: State,
+  pub readonly par: Int,
+  pub readonly route: List<Action>,
+}
   claim moves.is_sound(@maze, @start)
 
   // The ball begins under water, and can't get anywhere by itself.
@@ -31,6 +36,7 @@ pub type Puzzle { pub readonly maze: Maze, pub readonly start: State, pub readon
 
   // It can be solved in par, and in no fewer.
   claim search.takes_exactly(@maze, @start, none, @par)
+  claim search.is_escape(@maze, @start, none, @route) and @route.size == @par
 
   // Every way out takes both a rise and a fall.
   claim search.is_trapped(@maze, @start, Direction.up)
@@ -48,24 +54,50 @@ pub fn Puzzle.new(design: Design) -> Puzzle {
   }
 
   maze = picture.read_maze(design.picture, design.pumps)
-  start = State {
-    ball: picture.find_ball(design.picture),
-    water: design.water,
-    is_open: List.filled(maze.gates.size, false),
+  start = starting_state(maze, picture.find_ball(design.picture), design.water)
+  puzzle = solve(maze, start)
+  if puzzle.par != design.par { fail Flaw.wrong_par(puzzle.par) }
+  puzzle
+}
+
+pub spec fn is_fair_start(maze: Maze, start: State) -> Bool {
+  moves.is_sound(maze, start)
+    and ball.is_wet(maze, start, start.ball)
+    and ball.is_at_rest(maze, start, start.ball)
+}
+
+pub fn starting_state(maze: Maze, spot: Spot, buckets: [Int]) -> State {
+  claim if succeeds {
+    is_fair_start(maze, result) and result.ball == spot and result.water == buckets
   }
 
+  claim if succeeds {
+    result.is_open.size == maze.gates.size and not result.is_open.has(true)
+  }
+
+  start = State { ball: spot, water: buckets, is_open: List.filled(maze.gates.size, false) }
   if not water.has_room_for(maze, start.water) { fail Flaw.water_does_not_fit }
   if maze.tile(start.ball) is not :room(_) or not ball.is_submerged(maze, start, start.ball) {
     fail Flaw.ball_not_submerged
   }
 
   if ball.trace_path(maze, start).size > 1 { fail Flaw.ball_not_trapped }
-  escape = search.shortest_escape(maze, start) else fail Flaw.no_escape
-  if escape.size != design.par { fail Flaw.wrong_par(escape.size) }
-  if search.shortest_escape(maze, start, :up) is not none { fail Flaw.escapes_without_going(:up) }
-  if search.shortest_escape(maze, start, :down) is not none {
-    fail Flaw.escapes_without_going(:down)
+  start
+}
+
+// Works out par, and checks that every way out takes both a rise and a fall.
+pub fn solve(maze: Maze, start: State) -> Puzzle {
+  proved require is_fair_start(maze, start)
+  claim if succeeds { result.maze == maze and result.start == start }
+
+  route = search.shortest_escape(maze, start) else fail Flaw.no_escape
+  if search.shortest_escape(maze, start, :up) is some(without_rise) {
+    fail Flaw.escapes_without_going(:up, without_rise)
   }
 
-  Puzzle { maze, start, par: design.par }
+  if search.shortest_escape(maze, start, :down) is some(without_fall) {
+    fail Flaw.escapes_without_going(:down, without_fall)
+  }
+
+  Puzzle { maze, start, par: route.size, route }
 }

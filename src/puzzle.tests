@@ -1,3 +1,5 @@
+import ./maze { Pump }
+
 const dip = `
   ######*########
   #oA###C#D     #
@@ -36,12 +38,14 @@ fn check(picture: Str, water: [Int], pumps: Str, par: Int) -> Puzzle {
 }
 
 test "a maze that takes a fall and a rise passes" {
-  expect check(dip, [2, 0, 1, 6], "DB", 4).par == 4
+  found = check(dip, [2, 0, 1, 6], "DB", 4)
+  expect found.par == 4
+  expect found.route == [:open(0), :close(0), :pump(Pump { from: 3, to: 1 }), :open(1)]
 }
 
 test "a maze is refused if the ball can get out without a fall, or without a rise" {
-  expect check(only_up, [1, 2], "", 1) fails Flaw.escapes_without_going(:down)
-  expect check(only_down, [2, 0], "", 1) fails Flaw.escapes_without_going(:up)
+  expect check(only_up, [1, 2], "", 1) fails Flaw.escapes_without_going(:down, [:open(0)])
+  expect check(only_down, [2, 0], "", 1) fails Flaw.escapes_without_going(:up, [:open(0)])
 }
 
 test "a maze is refused if its water, its ball or its par is wrong" {

@@ -68,7 +68,8 @@ pub spec fn is_escape(maze: Maze, start: State, banned: Direction?, actions: [Ac
   }
 }
 
-// Moves in which the ball goes in the `banned` direction are left out.
+// Moves in which the ball goes in the `banned` direction are left out. In a tie, the first move
+// that differs decides, by the order of `moves.all_actions`.
 pub fn shortest_escape(maze: Maze, start: State, banned: Direction? = none) -> List<Action>? {
   proved require moves.is_sound(maze, start) and maze.tile(start.ball) is not :exit
   claim if result is none { is_trapped(maze, start, banned) }

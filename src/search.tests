@@ -46,3 +46,29 @@ test "the escape works, and no shorter one does" {
   expect moves.is_out(walls, state)
   expect not escapes_within(walls, first, actions.size - 1)
 }
+
+// Tries every sequence of just that many moves, gates by number and then pumps as listed.
+fn first_escape(walls: Maze, state: State, banned: Direction?, length: Int) -> List<Action>? {
+  if moves.is_out(walls, state) { return [] }
+  if length == 0 { return none }
+
+  flips = List.filled_by(walls.gates.size, gate => {
+    if state.is_open[gate] { Action.close(gate) } else { Action.open(gate) }
+  })
+
+  for action in flips + walls.pumps.map(pump => Action.pump(pump)) {
+    move = moves.act(walls, state, action) catch _ { continue }
+    if banned is some(direction) and move.goes(direction) { continue }
+    if first_escape(walls, move.state, banned, length - 1) is some(rest) { return [action] + rest }
+  }
+
+  none
+}
+
+test "in a tie, the first move that differs decides: gates by number, then pumps as listed" {
+  walls = picture.read_maze(dip, each("DB CB", "CB DB", "DC DB AB", "AB BD DB DC"))
+  first = start([2, each(0..=7), each(0, 1), each(0, 3, 6)])
+  banned = each<Direction?>(none, :up, :down)
+  actions = shortest_escape(walls, first, banned) else return
+  expect first_escape(walls, first, banned, actions.size) == actions
+}
