@@ -1,0 +1,63 @@
+import ./picture
+import ./puzzle
+import ./search
+
+const paddling_pool = `
+  #########*#
+  #C     #/B#
+  #      #  #
+  ########  #
+  #Ao ####  #
+  #\\ ####  #
+  ###    1  #
+  ###\\\\\  #
+  ########  #
+  ########  #
+  ########  #
+  ###########
+  `
+
+const dip = `
+  ######*########
+  #oA###C#D     #
+  #1####2########
+  # B    ########
+  #\\\\\ ########
+  ###############
+  `
+
+test "counts the start, the wins and the lost positions, up to the limit and no further" {
+  walls = picture.read_maze(paddling_pool, "CB")
+  start = puzzle.starting_state(walls, picture.find_ball(paddling_pool), [8, 0, 12])
+  expect Census.of(walls, start, each(9, 10)) == Census { positions: 9, lost: 5 }
+  expect Census.of(walls, start, each(0..9)) is none
+}
+
+// Makes every move from every state that's known, again and again, until there's nothing new.
+fn model_positions(walls: Maze, start: State) -> List<State> {
+  var known: List<State> = [start]
+  loop {
+    before = copy known
+    for state in before.filter(each => walls.tile(each.ball) is not :exit) {
+      for action in moves.all_actions(walls, state) {
+        move = moves.act(walls, state, action) catch _ { continue }
+        known.push_unique(move.state)
+      }
+    }
+
+    if known == before { return known }
+  }
+}
+
+test "the positions are those of a slow model, and a lost one is one that has no hint" {
+  walls = picture.read_maze(dip, each("", "DB", "DB BD AC", "DA BC", "BD DC"))
+  buckets = [2, each(0, 3, 7), each(0, 1), each(0, 3, 6)]
+  start = puzzle.starting_state(walls, picture.find_ball(dip), buckets)
+  states = model_positions(walls, start)
+  lost = states.count(state => {
+    not moves.is_out(walls, state) and search.shortest_escape(walls, state) is none
+  })
+
+  expect Census.of(walls, start, states.size) == Census { positions: states.size, lost }
+  expect Census.of(walls, start, states.size - 1) is none
+}
