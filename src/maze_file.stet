@@ -1,0 +1,239 @@
+// Reads a file of mazes, whose format is in README.md. A mistake that shows in one line is reported
+// before the next is read, so no file can make this hold more than the limits allow.
+import ./lines { Line }
+import ./maze { Maze, Pump, Spot, chamber_name }
+import ./picture { Fault, PictureError }
+
+const max_mazes = 50
+const max_columns = 26
+const max_rows = 20
+const max_pumps = 9
+const max_name_chars = 18
+const max_tip_chars = 78
+
+// A maze that's well written, but hasn't been checked. Its water fits.
+pub data Sketch { name: Text, tip: Text?, maze: Maze, ball: Spot, water: List<Int> }
+
+// Lines and columns count from 1.
+pub type Mistake =
+  | no_maze
+  | in_line(line: Size, problem: Text)
+  | at_square(line: Size, column: Int, problem: Text)
+
+pub fn Mistake.message(self) -> Text {
+  match self {
+    :no_maze => "there's no maze in this file"
+    :in_line(line, problem) => "line {line}: {problem}"
+    :at_square(line, column, problem) => "line {line}, column {column}: {problem}"
+  }
+}
+
+data Numbered<T> { line: Size, value: T }
+data Fill { chamber: Size, buckets: Size }
+
+// What has been read of one maze so far.
+data Draft {
+  name: Numbered<Text>,
+  tip: Text? = none,
+  water: Numbered<List<Fill>>? = none,
+  pumps: Numbered<List<Pump>>? = none,
+  rows: List<Numbered<Text>> = [],
+}
+
+type Reading { sketches: List<Sketch> = [], draft: Draft? = none }
+
+pub fn read_mazes<E>(next_chunk: fn() -> List<u8>? fails E) -> List<Sketch> {
+  var reading = Reading {}
+  lines.for_each(next_chunk, line => {
+    reading.add(line)
+    if line.is_too_long {
+      refuse(line.number, "this line is over {lines.max_bytes} bytes long")
+    }
+  })
+
+  last = reading.draft else fail Mistake.no_maze
+  reading.sketches + [last.finish()]
+}
+
+fn refuse(line: Size, problem: Str) -> never { fail Mistake.in_line(line, problem) }
+
+fn Reading.add(edit self, line: Line) {
+  text = line.bytes.utf8_lossy()
+  if text.is_blank() { return }
+
+  field = split_field(text)
+  if field is not none and line.bytes.utf8() is none {
+    refuse(line.number, "this isn't UTF-8 text")
+  }
+
+  if field is some(("name", name)) { return @begin(line.number, name) }
+
+  edit draft = @draft else refuse(line.number, "a maze has to begin with a `name:` line")
+  if field is some((key, value)) {
+    draft.add_field(line.number, key, value)
+  } else {
+    draft.add_row(line.number, text)
+  }
+}
+
+// Splits a line such as "tip: Look up." Any other line is taken for a row of the picture.
+fn split_field(text: Str) -> (Str, Str)? {
+  (key, some(value)) = text.cut(':') else return none
+  is_word = not key.is_blank() and key.trim().bytes.all(byte => byte.is_letter())
+  if is_word { (key, value.trim_chars(" ")) } else { none }
+}
+
+fn Reading.begin(edit self, line: Size, name: Str) {
+  if @draft is some(previous) { @sketches.push(previous.finish()) }
+  if @sketches.size == max_mazes { refuse(line, "a file can have at most {max_mazes} mazes") }
+  @draft = Draft { name: Numbered { line, value: read_text(line, "name", name, max_name_chars) } }
+}
+
+fn Draft.add_field(edit self, line: Size, key: Str, value: Str) {
+  is_given = match key {
+    "tip" => @tip is not none
+    "water" => @water is not none
+    "pumps" => @pumps is not none
+    else => refuse(line, "a line with a colon has to begin `name:`, `tip:`, `water:` or `pumps:`")
+  }
+
+  if not @rows.is_empty() {
+    refuse(line, "a maze's `{key}:` line has to come before its picture")
+  }
+
+  if is_given { refuse(line, "this maze already has a `{key}:` line") }
+  match key {
+    "tip" => @tip = read_text(line, key, value, max_tip_chars)
+    "water" => @water = Numbered { line, value: read_water(line, value) }
+    else => @pumps = Numbered { line, value: read_pumps(line, value) }
+  }
+}
+
+fn read_text(line: Size, key: Str, text: Str, max_chars: Int) -> Text {
+  if not 1 <= text.char_count() <= max_chars {
+    refuse(line, "a {key} has to have 1 to {max_chars} characters")
+  }
+
+  if text.chars.any(char => char.is_unsafe_to_print()) {
+    refuse(line, "a {key} can't have control characters")
+  }
+
+  text
+}
+
+fn read_water(line: Size, list: Str) -> List<Fill> {
+  var fills = List<Fill>()
+  for entry in list.split(',') {
+    fill = parse_fill(entry) else refuse(line, "water has to be written like `water: A 8, C 12`")
+    if fills.any(other => other.chamber == fill.chamber) {
+      refuse(line, "chamber {chamber_name(fill.chamber)} is given water twice")
+    }
+
+    fills.push(fill)
+  }
+
+  fills
+}
+
+fn read_pumps(line: Size, list: Str) -> List<Pump> {
+  var pumps = List<Pump>()
+  for entry in list.split(',') {
+    pump =
+      parse_pump(entry) else refuse(line, "pumps have to be written like `pumps: C to B, B to A`")
+    if pump.from == pump.to { refuse(line, "a pump has to join two different chambers") }
+    if pumps.has(pump) {
+      refuse(line, "the pump {chamber_name(pump.from)} to {chamber_name(pump.to)} is listed twice")
+    }
+
+    if pumps.size == max_pumps { refuse(line, "a maze can have at most {max_pumps} pumps") }
+    pumps.push(pump)
+  }
+
+  pumps
+}
+
+fn parse_fill(entry: Str) -> Fill? {
+  [letter, amount] = entry.words().list() else return none
+  Fill { chamber: try parse_chamber(letter), buckets: try amount.bytes.parse_size_clamped() }
+}
+
+fn parse_pump(entry: Str) -> Pump? {
+  [from, "to", to] = entry.words().list() else return none
+  Pump { from: try parse_chamber(from), to: try parse_chamber(to) }
+}
+
+fn parse_chamber(word: Str) -> Size? {
+  if word.size == 1 and word[0] is 'A'..='Z' { Int(word[0] - 'A') } else { none }
+}
+
+fn Draft.add_row(edit self, line: Size, row: Str) {
+  // All the squares before the first unknown one are ASCII, so here bytes count columns.
+  for at, mark in row.bytes {
+    if at == max_columns {
+      fail Mistake.at_square(line, at + 1, "a picture can be at most {max_columns} squares wide")
+    }
+
+    if not picture.is_in_key(mark) {
+      fail Mistake.at_square(line, at + 1, Fault.unknown_square.message)
+    }
+  }
+
+  if @rows.size == max_rows {
+    refuse(line, "a picture can be at most {max_rows} squares high")
+  }
+
+  @rows.push(Numbered { line, value: row })
+}
+
+fn Draft.finish(self) -> Sketch {
+  if @rows.is_empty() { refuse(@name.line, "this maze has no picture") }
+  text = @rows.map(row => row.value).join("\n")
+  var maze = picture.read_maze(text, "") catch e { fail @locate(e) }
+  ball = picture.find_ball(text) catch e { fail @locate(e) }
+  if not maze.tiles.any(row => row.has(:exit)) {
+    refuse(@name.line, "this maze has no way out (*)")
+  }
+
+  var water = List.filled(maze.chambers.size, 0)
+  if @water is some(fills) {
+    for fill in fills.value {
+      require_chamber(fills.line, maze, fill.chamber)
+      capacity = maze.chambers[fill.chamber].capacity()
+      if fill.buckets > capacity {
+        room = capacity.with_noun("bucket", "buckets")
+        refuse(fills.line, "too much water for {chamber_name(fill.chamber)}, which holds {room}")
+      }
+
+      water[fill.chamber] = fill.buckets
+    }
+  }
+
+  if @pumps is some(pumps) {
+    for pump in pumps.value { require_chamber(pumps.line, maze, max(pump.from, pump.to)) }
+    maze.pumps = pumps.value
+  }
+
+  Sketch { name: @name.value, tip: @tip, maze, ball, water }
+}
+
+fn require_chamber(line: Size, maze: Maze, chamber: Size) {
+  if chamber >= maze.chambers.size {
+    refuse(line, "this maze has no chamber {chamber_name(chamber)}")
+  }
+}
+
+fn Draft.locate(self, error: PictureError) -> Mistake {
+  match error {
+    :at(spot, fault) => :at_square(@rows[spot.row].line, spot.column + 1, fault.message)
+    :ragged(row) => {
+      widths = "{@rows[row].value.size}, but the first row's is {@rows[0].value.size}"
+      :in_line(@rows[row].line, "this row's width is {widths}")
+    }
+    :missing(mark) => :in_line(@name.line, match mark {
+      'o' => "this maze has no ball (o)"
+      '1'..='9' => "this maze has no gate {mark}, and numbers can't be skipped"
+      else => "this maze has no chamber {mark}, and letters can't be skipped"
+    })
+    :bad_pump(_) => panic("the picture was read with no pumps")
+  }
+}

@@ -1,0 +1,153 @@
+const pool = `
+  name: Pool
+  tip: Mind: it's wet.
+  water: C 2, A 3
+  pumps: C to B, B to A
+  ######*#
+  #A o#/B#
+  #\  1  #
+  ######2#
+  ####C  #
+  ########
+  `
+
+fn mazes_in(file: [u8]) -> List<Sketch> {
+  var rest: List<u8>? = copy file
+  read_mazes(() => rest.take())
+}
+
+fn mistake_in(file: [u8]) -> Text {
+  _ = mazes_in(file) catch e { return e.message() }
+  "no mistake"
+}
+
+fn mistake_with(before: Str, after: Str) -> Text {
+  expect pool.count(before) == 1
+  mistake_in(pool.replace(before, after))
+}
+
+test "reads a maze's name, tip, water, pumps and picture" {
+  drawn = pool.lines()[4..].join("\n")
+  expect mazes_in(pool) == [
+    Sketch {
+      name: "Pool",
+      tip: "Mind: it's wet.",
+      maze: picture.read_maze(drawn, "CB BA"),
+      ball: Spot { row: 1, column: 3 },
+      water: [3, 0, 2],
+    },
+  ]
+}
+
+test "the lines after the name are optional, and can be in any order" {
+  rows = pool.lines()
+  expect mazes_in(([rows[0], rows[3], rows[2], rows[1]] + rows[4..]).join("\n")) == mazes_in(pool)
+
+  bare = mazes_in(([rows[0]] + rows[4..]).join("\n"))[0]
+  expect bare.tip is none and bare.water == [0, 0, 0] and bare.maze.pumps.is_empty()
+}
+
+test "blank lines, trailing spaces and Windows line ends are ignored, but their lines count" {
+  loose = "\r\n" + pool.replace("\n", "  \r\n \t\r\n")
+  expect mazes_in(loose) == mazes_in(pool)
+  expect mistake_in(loose.replace("C  #", "C ?#")).starts_with("line 18, column 7: ")
+  expect mistake_in(loose.replace("C  #", "C o#")).starts_with("line 18, column 7: ")
+}
+
+test "a file has 1 to 50 mazes" {
+  expect mistake_in(each("", "\n \r\n")) == "there's no maze in this file"
+  expect mazes_in("{pool}\n".repeat(50)).size == 50
+  expect mistake_in("{pool}\n".repeat(51)) == "line 501: a file can have at most 50 mazes"
+}
+
+test "a name has 1 to 18 characters and a tip 1 to 78, with no control characters" {
+  expect mistake_with("Pool", each("P", "é".repeat(18))) == "no mistake"
+  expect mistake_with("Pool", each("", "é".repeat(19), "é".repeat(2000)))
+    == "line 1: a name has to have 1 to 18 characters"
+  expect mistake_with("Mind: it's wet.", each("M", "€".repeat(78))) == "no mistake"
+  expect mistake_with("Mind: it's wet.", each("", "x".repeat(79)))
+    == "line 2: a tip has to have 1 to 78 characters"
+}
+
+test "a name or a tip that could garble the screen is refused" {
+  odd = each("\t", "\u{1b}[2J", "\u{0}", "\u{7f}", "\u{9b}", "\rx", "\u{202e}")
+  expect mistake_with("Pool", "Pool{odd}") == "line 1: a name can't have control characters"
+  expect mistake_with("Mind", "{odd}Mind") == "line 2: a tip can't have control characters"
+  expect mistake_in(concat(["name: Caf", [0xe9]])) == "line 1: this isn't UTF-8 text"
+}
+
+test "a line that's out of place is refused" {
+  expect mistake_with("name: Pool", each("tip: Hi", "###", "Name: Pool"))
+    == "line 1: a maze has to begin with a `name:` line"
+  expect mistake_with("tip:", each("par:", " tip:", "Tip:"))
+    == "line 2: a line with a colon has to begin `name:`, `tip:`, `water:` or `pumps:`"
+  expect mistake_with("water:", "water").starts_with("line 3, column 1: a square has to be")
+  expect mistake_with("A 3", "A 3{" ".repeat(1000)}, B 1")
+    == "line 3: this line is over 1000 bytes long"
+}
+
+test "a tip, water or pumps can only be given once, before the picture" {
+  (key, value) = each(("tip", "Hi"), ("water", "B 1"), ("pumps", "A to B"))
+  expect mistake_with("B to A", "B to A\n{key}: {value}")
+    == "line 5: this maze already has a `{key}:` line"
+  expect mistake_in("{pool}\n{key}: {value}")
+    == "line 11: a maze's `{key}:` line has to come before its picture"
+}
+
+test "water has to fit, in chambers that exist, once each" {
+  expect mistake_with("A 3", each("A 0", "A 5", "A  5 ,B 1")) == "no mistake"
+  expect mistake_with("A 3", each("A 6", "A 99999999999999999999999"))
+    == "line 3: too much water for A, which holds 5 buckets"
+  expect mistake_with("A 3", "D 0") == "line 3: this maze has no chamber D"
+  expect mistake_with("A 3", "C 0") == "line 3: chamber C is given water twice"
+  expect mistake_with("C 2, A 3", each("", "A", "A3", "a 3", "A -1", "A 3,", "A 3 C 2", "A 1.5"))
+    == "line 3: water has to be written like `water: A 8, C 12`"
+}
+
+test "there are at most nine pumps, all different, between chambers that exist" {
+  expect mistake_with("B to A", each("D to A", "A to D")) == "line 4: this maze has no chamber D"
+  expect mistake_with("B to A", "B to B") == "line 4: a pump has to join two different chambers"
+  expect mistake_with("B to A", "C to B") == "line 4: the pump C to B is listed twice"
+  expect mistake_with("C to B, B to A", each("", "CB", "C B", "c to b", "C to B,", "C to B to A"))
+    == "line 4: pumps have to be written like `pumps: C to B, B to A`"
+
+  nine = "A to B, A to C, A to D, B to A, B to C, B to D, C to A, C to B, C to D"
+  tanks = "#*########\n#Ao#B#C#D#\n##########"
+  expect mistake_in("name: P\npumps: {nine}\n{tanks}") == "no mistake"
+  expect mistake_in("name: P\npumps: {nine}, D to A\n{tanks}")
+    == "line 2: a maze can have at most 9 pumps"
+}
+
+fn tank(columns: Int, rows: Int) -> Text {
+  inside = "#{" ".repeat(columns - 2)}#\n".repeat(rows - 3)
+  "name: Tank\n{"*".repeat(columns)}\n#Ao{" ".repeat(columns - 4)}#\n{inside}{"#".repeat(columns)}"
+}
+
+test "a picture is at most 26 squares wide and 20 high" {
+  expect mazes_in(tank(26, 20))[0].maze.chambers[0].capacity() == 24 * 18
+  expect mistake_in(tank(each(27, 5000), 20))
+    == "line 2, column 27: a picture can be at most 26 squares wide"
+  expect mistake_in(tank(26, 21)) == "line 22: a picture can be at most 20 squares high"
+}
+
+test "a wrong square is given by its line and column" {
+  expect mistake_with("C  #", each("C x#", "C █#", "C :#", "C \t#", "C 0#"))
+    == `line 9, column 7: a square has to be one of # / \ * o, a space, 1 to 9 or A to Z`
+  expect mistake_with("#A o", " A o")
+    == "line 6, column 1: a square on the edge has to be a wall (#) or a way out (*)"
+  expect mistake_with("C  #", "C D#") == "line 9, column 7: this chamber already has another letter"
+  expect mistake_with("C  #", "C  ##") == "line 9: this row's width is 9, but the first row's is 8"
+}
+
+test "something missing is reported at the maze's name" {
+  (before, after, problem) = each(
+    ("*", "#", "no way out (*)"),
+    (" o#", "  #", "no ball (o)"),
+    ("2#", "3#", "no gate 2, and numbers can't be skipped"),
+    ("#C ", "#D ", "no chamber C, and letters can't be skipped"),
+    (pool, "name: Nothing\ntip: Yet", "no picture"),
+  )
+
+  expect mistake_in("{pool}\n\n{pool.replace(before, after)}\n{each("", pool)}")
+    == "line 12: this maze has {problem}"
+}
