@@ -1,6 +1,7 @@
 // These tests run the real main on a simulated machine.
-import server/scenarios { becomes_true, run_command, start_command }
+import server/scenarios { CommandResult, becomes_true, run_command, start_command, write_file }
 import ./command { Word }
+import ./samples
 
 fn with_game(scene: fn()) { scenarios.run(main, autostart: false, scene) }
 
@@ -265,5 +266,75 @@ test "on a terminal, each line is answered as it's typed, in color" with scenari
 
     player.type_text("quit\n")
     expect player.wait_for_exit(1s) == 0
+  })
+}
+
+// Runs the game with these mazes in mazes.txt.
+fn run_with(mazes: [Str], arguments: Str, typed: Str = "") -> CommandResult {
+  write_file("mazes.txt", mazes.join("\n\n") + "\n")
+  run_command(arguments, input: typed.replace(",", "\n"))
+}
+
+test "--check gives each maze's par, positions and route, and plays nothing" with scenarios {
+  with_game(() => {
+    loose = "\n{samples.paddling_pool}\n\n\n{samples.flume_again}\n".replace("to B", "to B  ")
+    write_file("good.txt", loose.replace("\n", "\r\n"))
+    flume = "open 3, pump A D, open 1, open 2, close 3, open 4, close 4, pump C E"
+    expect run_command("--check good.txt", input: "1\n") == CommandResult {
+      stdout: """
+        1 Paddling Pool: par 3, 9 positions, 5 lost: open 1, close 1, pump C B
+        2 Flume Again: par 8, 829 positions, 280 lost: {flume}
+
+        """,
+    }
+  })
+}
+
+test "--check says why a maze is refused, and goes on to the rest" with scenarios {
+  with_game(() => {
+    mazes = [
+      samples.too_little,
+      samples.plughole,
+      samples.chimney,
+      samples.adrift,
+      samples.paddling_pool,
+    ]
+    expect run_with(mazes, "--check mazes.txt") == CommandResult {
+      exit_code: 1,
+      stdout: """
+        1 Too Little: refused, no way out
+        2 Plughole: refused, out without a rise: open 1
+        3 Chimney: refused, out without a fall: open 1
+        4 Adrift: refused, the ball isn't at rest under water
+        5 Paddling Pool: par 3, 9 positions, 5 lost: open 1, close 1, pump C B
+
+        """,
+    }
+  })
+}
+
+// The message, from a run that has no other output and exit code 2.
+fn complaint(ran: CommandResult) -> Text {
+  expect ran.exit_code == 2 and ran.stdout == ""
+  ran.stderr
+}
+
+test "a mistake anywhere in a file is all that's reported" with scenarios {
+  with_game(() => {
+    arguments = "--check mazes.txt"
+    spilled = samples.old_friend.replace("A 12", "A 13")
+    expect complaint(run_with([samples.paddling_pool, spilled], arguments))
+      == "beachball: mazes.txt: line 19: too much water for A, which holds 12 buckets\n"
+    expect complaint(run_with([samples.paddling_pool.replace(`\\ ####`, `\\ ##x#`)], arguments))
+      .contains("line 10, column 7: a square has to be")
+    expect complaint(run_with([], arguments)).contains("there's no maze in this file")
+    expect complaint(run_command("--check missing.txt")).contains("no such file")
+  })
+}
+
+test "--check goes with no other option" with scenarios {
+  with_game(() => {
+    expect complaint(run_with([samples.paddling_pool], "--check mazes.txt --maze 1"))
+      .contains("--check can't be used with")
   })
 }

@@ -1,3 +1,5 @@
+import ./samples { mazes_in }
+
 const pool = `
   name: Pool
   tip: Mind: it's wet.
@@ -10,11 +12,6 @@ const pool = `
   ####C  #
   ########
   `
-
-fn mazes_in(file: [u8]) -> List<Sketch> {
-  var rest: List<u8>? = copy file
-  read_mazes(() => rest.take())
-}
 
 fn mistake_in(file: [u8]) -> Text {
   _ = mazes_in(file) catch e { return e.message() }

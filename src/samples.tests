@@ -1,0 +1,128 @@
+// Mazes that several tests use, each as it would be written in a file.
+import ./maze_file { Sketch }
+
+pub const paddling_pool = `
+  name: Paddling Pool
+  tip: Keep the water on the ball's side.
+  water: A 8, C 12
+  pumps: C to B
+  #########*#
+  #C     #/B#
+  #      #  #
+  ########  #
+  #Ao ####  #
+  #\\ ####  #
+  ###    1  #
+  ###\\\\\  #
+  ########  #
+  ########  #
+  ########  #
+  ###########
+  `
+
+pub const old_friend = `
+  name: Old Friend
+  water: A 12, C 18
+  pumps: C to B
+  #############*#
+  #C        ##/B#
+  #         #/  #
+  ##########/   #
+  #Ao  #####    #
+  #\\  #####    #
+  ###      1    #
+  ###\\\\\\\    #
+  ##########    #
+  ##########    #
+  ###############
+  `
+
+pub const flume_again = `
+  name: Flume Again
+  pumps: A to D, C to E
+  water: A 17, E 8
+  ##*###################
+  ##E\####/Ao \#####  D#
+  ##  \###     #####   #
+  ##   \##     #####   #
+  ##\  /##\   /#####   #
+  ###\ ####\ /######\ /#
+  ####4#####1########2##
+  #### \\###  ////// B##
+  ####   \##\         ##
+  ####C   \##\\      /##
+  #####     3       /###
+  #####   //////////####
+  ######################
+  `
+
+pub const too_little = `
+  name: Too Little
+  water: A 8, C 10
+  pumps: C to B
+  #########*#
+  #C     #/B#
+  #      #  #
+  ########  #
+  #Ao ####  #
+  #\\ ####  #
+  ###    1  #
+  ###\\\\\  #
+  ########  #
+  ########  #
+  ########  #
+  ###########
+  `
+
+pub const plughole = `
+  name: Plughole
+  water: A 4
+  #####
+  #Ao #
+  #\ /#
+  ##1##
+  #B  *
+  # \\#
+  # ###
+  # ###
+  # ###
+  #####
+  `
+
+pub const chimney = `
+  name: Chimney
+  water: A 2, B 1
+  ##*##
+  ##B##
+  ##1##
+  ##o##
+  ##A##
+  #####
+  `
+
+pub const adrift = `
+  name: Adrift
+  water: A 3
+  ##*##
+  ##B##
+  ##1##
+  ## ##
+  ##o##
+  ##A##
+  #####
+  `
+
+pub const nine_locks = `
+  name: Nine Locks
+  water: A 4, C 3, E 3, G 3, I 3
+  ####################*#
+  #oA#B#C#D#E#F#G#H#I#J#
+  ## # # # # # # # # # #
+  ## 1 2 3 4 5 6 7 8 9 #
+  ######################
+  `
+
+pub fn mazes_in(file: [u8]) -> List<Sketch> {
+  var rest: List<u8>? = copy file
+  maze_file.read_mazes(() => rest.take())
+}
