@@ -3,18 +3,17 @@ import io
 import system
 import terminal
 import ./checker
-import ./designs
 import ./draw
+import ./level { Level }
 import ./maze_file { Mistake, Sketch }
 import ./session { Session }
 
-type MazeNumber = Int where 1 <= it <= designs.all.size, "has to be the number of a maze"
-
 // Free a trapped beach ball by opening gates and pumping water.
 data Options {
-  maze: MazeNumber?,  // the maze to begin with (1 by default)
-  check: cli.File?,   // check the mazes in a file, and play nothing
-} where check is none or maze is none, "--check can't be used with --maze"
+  maze: Int?,        // the maze to begin with (1 by default)
+  file: cli.File?,   // play the mazes in a file, in place of the seven
+  check: cli.File?,  // check the mazes in a file, and play nothing
+} where check is none or (file is none and maze is none), "--check can't go with --file or --maze"
 
 Options is cli.Cli { maze as "-m --maze" }
 
@@ -26,7 +25,19 @@ fn main() -> u8 {
   options = cli.read<Options>("beachball") catch e { return cli.report(e) }
   if options.check is some(file) { return check_mazes(read_sketches(file.path()) else return 2) }
 
-  play(Session((options.maze else 1) - 1, style()))
+  first = options.maze else 1
+  file = options.file else {
+    levels = level.built_in()
+    return if 1 <= first <= levels.size { play(levels, first - 1) } else { report_no_such_maze() }
+  }
+
+  sketches = read_sketches(file.path()) else return 2
+  if not 1 <= first <= sketches.size { return report_no_such_maze() }
+  play(accept_mazes(sketches) else return 1, first - 1)
+}
+
+fn report_no_such_maze() -> u8 {
+  cli.report(cli.invalid("beachball", "--maze: has to be the number of a maze"))
 }
 
 // Returns none, and says why, if the file can't be read or is badly written.
@@ -55,8 +66,23 @@ fn check_mazes(sketches: [Sketch]) -> u8 {
   if have_all_passed { 0 } else { 1 }
 }
 
-fn play(take first: Session) -> u8 {
-  var session = first, input = io.stdin()
+// Returns none if any maze is refused, and reports each one that is.
+fn accept_mazes(sketches: [Sketch]) -> List<Level>? {
+  var levels = List<Level>()
+  for index, sketch in sketches {
+    verdict = checker.judge(sketch)
+    if verdict is :passed(puzzle, _) {
+      levels.push(Level(sketch.name, sketch.tip, puzzle))
+    } else {
+      io.print_error(verdict.line(index, sketch.name))
+    }
+  }
+
+  if levels.size == sketches.size { levels } else { none }
+}
+
+fn play(take levels: List<Level>, index: Size) -> u8 {
+  var session = Session(levels, index, style()), input = io.stdin()
   var answer = session.greeting()
   loop {
     io.write_stdout("{answer}\n") catch e { return report_lost_output(e) }

@@ -1,6 +1,7 @@
 // These tests run the real main on a simulated machine.
 import server/scenarios { CommandResult, becomes_true, run_command, start_command, write_file }
 import ./command { Word }
+import ./designs
 import ./samples
 
 fn with_game(scene: fn()) { scenarios.run(main, autostart: false, scene) }
@@ -128,7 +129,7 @@ test "the last maze can be won first, and then the rest are offered" with scenar
 }
 
 test "going to a maze starts it afresh, and a blank line draws it again" {
-  var player = Session(0)
+  var player = Session(level.built_in(), 0)
   fresh = player.answer("look")
   _ = player.answer("1")
   expect player.answer("") == player.answer("look") and player.answer("") != fresh
@@ -138,7 +139,7 @@ test "going to a maze starts it afresh, and a blank line draws it again" {
 }
 
 test "help names every command" {
-  var player = Session(0)
+  var player = Session(level.built_in(), 0)
   help = player.answer("help")
   expect Word.all.all(word => word is :help or help.contains(word.name))
   expect help.contains(each("open 1", "close 1", "pump A B", "maze 3"))
@@ -158,7 +159,7 @@ test "nothing is read after quit" with scenarios {
 
 test "following the hints solves every maze in par, on a screen of 80 by 24" {
   set_time_limit(120s)
-  var player = Session(0), last = ""
+  var player = Session(level.built_in(), 0), last = ""
   for index, design in designs.all {
     _ = player.answer("maze {index + 1}")
     for made in 0..design.par {
@@ -212,7 +213,7 @@ test "whatever is typed, the screen shows one ball and all of the water" (
 ) {
   set_time_limit(120s)
   index = Int(choice) % designs.all.size
-  var player = Session(index)
+  var player = Session(level.built_in(), index)
   for typed in lines {
     _ = player.answer(typed.line)
     screen = player.answer("look")
@@ -230,7 +231,7 @@ test "whatever is typed, the screen counts just the moves that changed it and st
   lines: List<Typed>,
 ) {
   set_time_limit(120s)
-  var player = Session(Int(choice) % designs.all.size)
+  var player = Session(level.built_in(), Int(choice) % designs.all.size)
   var history: List<Text> = [water_and_gates(player.answer("look"))]
   for typed in lines {
     _ = player.answer(typed.line)
@@ -321,20 +322,187 @@ fn complaint(ran: CommandResult) -> Text {
 
 test "a mistake anywhere in a file is all that's reported" with scenarios {
   with_game(() => {
-    arguments = "--check mazes.txt"
+    option = each("--check", "--file")
+    arguments = "{option} mazes.txt"
     spilled = samples.old_friend.replace("A 12", "A 13")
     expect complaint(run_with([samples.paddling_pool, spilled], arguments))
       == "beachball: mazes.txt: line 19: too much water for A, which holds 12 buckets\n"
     expect complaint(run_with([samples.paddling_pool.replace(`\\ ####`, `\\ ##x#`)], arguments))
       .contains("line 10, column 7: a square has to be")
     expect complaint(run_with([], arguments)).contains("there's no maze in this file")
-    expect complaint(run_command("--check missing.txt")).contains("no such file")
+    expect complaint(run_command("{option} missing.txt")).contains("no such file")
   })
 }
 
 test "--check goes with no other option" with scenarios {
   with_game(() => {
-    expect complaint(run_with([samples.paddling_pool], "--check mazes.txt --maze 1"))
-      .contains("--check can't be used with")
+    other = each("--maze 1", "--file mazes.txt")
+    expect complaint(run_with([samples.paddling_pool], "--check mazes.txt {other}"))
+      .contains("--check can't go with --file or --maze")
+  })
+}
+
+// A raw string can't hold a backtick, so this has apostrophes in their place.
+const two_mazes_played = `
+  LET THE BEACH BALL UP
+  The ball (o) is trapped under water, and you can't touch it. Open gates and
+  run pumps until it floats OUT. Type 'help' for the commands, or 'rules'.
+
+  Maze 1 of 2: Paddling Pool
+  ███████████████████████████OUT███
+  ███~C~~~~~~~~~~~~~~~~███/// B ███
+  ███~~~~~~~~~~~~~~~~~~███      ███
+  ████████████████████████      ███
+  ███~A~(o)~~~████████████      ███
+  ███\\\\\\~~~████████████      ███
+  █████████~~~~~~~~~~~~[1]      ███
+  █████████\\\\\\\\\\\\\\\      ███
+  ████████████████████████      ███
+  ████████████████████████      ███
+  ████████████████████████      ███
+  █████████████████████████████████
+  Water  A 8/8   B 0/19   C 12/12
+  Gates  1 closed
+  Pumps  C to B
+  Moves  0, par 3
+  Keep the water on the ball's side.
+  Try 'open 1'. The ball can be out in 3 moves.
+
+  Maze 1 of 2: Paddling Pool
+  ███████████████████████████OUT███
+  ███~C~~~~~~~~~~~~~~~~███/// B ███
+  ███~~~~~~~~~~~~~~~~~~███      ███
+  ████████████████████████      ███
+  ███ A  >  v ████████████      ███
+  ███\\\\\\ v ████████████      ███
+  █████████ >  >  >  > :1:(o)   ███
+  █████████\\\\\\\\\\\\\\\~~~~~~███
+  ████████████████████████~~~~~~███
+  ████████████████████████~~~~~~███
+  ████████████████████████~~~~~~███
+  █████████████████████████████████
+  Water  A 0/8   B 8/19   C 12/12
+  Gates  1 open
+  Pumps  C to B
+  Moves  1, par 3
+  Gate 1 opens. A loses 8 and B gains 8.
+  The ball falls 2 and rolls 6 right. It's afloat in B.
+
+  Maze 1 of 2: Paddling Pool
+  ███████████████████████████OUT███
+  ███~C~~~~~~~~~~~~~~~~███/// B ███
+  ███~~~~~~~~~~~~~~~~~~███      ███
+  ████████████████████████      ███
+  ███ A       ████████████      ███
+  ███\\\\\\   ████████████      ███
+  █████████            [1](o)   ███
+  █████████\\\\\\\\\\\\\\\~~~~~~███
+  ████████████████████████~~~~~~███
+  ████████████████████████~~~~~~███
+  ████████████████████████~~~~~~███
+  █████████████████████████████████
+  Water  A 0/8   B 8/19   C 12/12
+  Gates  1 closed
+  Pumps  C to B
+  Moves  2, par 3
+  Gate 1 closes. No water moves.
+  The ball doesn't move. It's afloat in B.
+
+  Maze 1 of 2: Paddling Pool
+  ███████████████████████████(o)███
+  ███ C                ███///~^~███
+  ███__________________███~>~~^~███
+  ████████████████████████~^~~B~███
+  ███ A       ████████████~^~~~~███
+  ███\\\\\\   ████████████~^~~~~███
+  █████████            [1]~^~~~~███
+  █████████\\\\\\\\\\\\\\\~~~~~~███
+  ████████████████████████~~~~~~███
+  ████████████████████████~~~~~~███
+  ████████████████████████~~~~~~███
+  █████████████████████████████████
+  Water  A 0/8   B 19/19   C 1/12
+  Gates  1 closed
+  Pumps  C to B
+  Moves  3, par 3
+  The pump runs. B gains 11 and C loses 11.
+  The ball rises 6 and rolls 1 right. It's out.
+  The ball is free in 3 moves, right on par! Type 'next' to go on.
+  > 1  Paddling Pool      par  3   3 moves, right on par
+    2  Old Friend         par  3
+  The mazes go from 1 to 2.
+
+  Maze 2 of 2: Old Friend
+  ███████████████████████████████████████OUT███
+  ███~C~~~~~~~~~~~~~~~~~~~~~~~~~██████/// B ███
+  ███~~~~~~~~~~~~~~~~~~~~~~~~~~~███///      ███
+  ██████████████████████████████///         ███
+  ███~A~(o)~~~~~~███████████████            ███
+  ███\\\\\\~~~~~~███████████████            ███
+  █████████~~~~~~~~~~~~~~~~~~[1]            ███
+  █████████\\\\\\\\\\\\\\\\\\\\\            ███
+  ██████████████████████████████            ███
+  ██████████████████████████████            ███
+  █████████████████████████████████████████████
+  Water  A 12/12   B 0/30   C 18/18
+  Gates  1 closed
+  Pumps  C to B
+  Moves  0, par 3
+  This is the last maze. Type 'mazes' to see them all.
+  Mind the wet floor.
+
+  `
+
+test "--file plays a file's mazes, with every command as usual" with scenarios {
+  with_game(() => {
+    typed = "hint,1,1,cb,mazes,maze 3,next,next,quit"
+    ran = run_with([samples.paddling_pool, samples.old_friend], "--file mazes.txt", typed)
+    expect ran.exit_code == 0 and ran.stderr == ""
+    expect ran.stdout.replace("`", "'") == two_mazes_played
+  })
+}
+
+test "a maze with no tip has no line for it, and winning them all is noticed" with scenarios {
+  with_game(() => {
+    shown = run_with([samples.old_friend], "--file mazes.txt", "look,1,restart,1,1,cb").stdout
+    expect shown.count("Moves  0, par 3\n\nMaze 1 of 1: Old Friend\n") == 3
+    expect shown.ends_with("right on par! You've solved every maze.\n")
+  })
+}
+
+fn write_pools(count: Int) {
+  pools =
+    List.filled_by(count, at => samples.paddling_pool.replace("Paddling Pool", "Pool {at + 1}"))
+  write_file("pools.txt", pools.join("\n\n"))
+}
+
+test "--maze counts within the file" with scenarios {
+  with_game(() => {
+    write_pools(9)
+    shown = transcript("maze 10", "--file pools.txt --maze 9")
+    expect shown.contains("\n\nMaze 9 of 9: Pool 9\n")
+    expect shown.ends_with("Keep the water on the ball's side.\nThe mazes go from 1 to 9.\n")
+    expect complaint(run_command("--file pools.txt --maze {each(0, 10)}"))
+      == "beachball: --maze: has to be the number of a maze (see --help)\n"
+  })
+}
+
+test "a list of ten mazes or more is lined up" with scenarios {
+  with_game(() => {
+    write_pools(10)
+    expect transcript("mazes", "--file pools.txt --maze 10")
+      .ends_with("\n   9  Pool 9             par  3\n> 10  Pool 10            par  3\n")
+  })
+}
+
+test "if any maze is refused, nothing is played" with scenarios {
+  with_game(() => {
+    mazes = [samples.paddling_pool, samples.chimney, samples.old_friend, samples.too_little]
+    expect run_with(mazes, "--file mazes.txt", "1") == CommandResult {
+      exit_code: 1,
+      stderr: "2 Chimney: refused, out without a fall: open 1\n4 Too Little: refused, no way out\n",
+    }
+
+    expect complaint(run_with(mazes, "--file mazes.txt --maze 5")).contains("--maze")
   })
 }

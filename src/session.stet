@@ -1,15 +1,15 @@
 // A sitting at the game, which answers each line that the player types with some lines of its own.
 import ./command { Word }
-import ./designs
 import ./draw
 import ./game { Game }
+import ./level { Level }
 import ./moves { Action }
 import ./pages
-import ./puzzle { Puzzle }
 import ./story
 
 // `best` has the fewest moves in which each maze has been solved.
 pub type Session {
+  levels: List<Level>,
   style: draw.Style,
   index: Size,
   game: Game,
@@ -17,13 +17,9 @@ pub type Session {
   pub readonly has_quit: Bool = false,
 }
 
-pub fn Session.new(index: Size, style: draw.Style = :plain) -> Session {
-  Session { style, index, game: new_game(index), best: List.filled(designs.all.size, none) }
-}
-
-fn new_game(index: Size) -> Game {
-  design = designs.all[index]
-  Game(Puzzle(design) catch e { panic("{design.name} fails its check: {e}") })
+pub fn Session.new(take levels: List<Level>, index: Size, style: draw.Style = :plain) -> Session {
+  game = Game(levels[index].open())
+  Session { best: List.filled(levels.size, none), levels, style, index, game }
 }
 
 pub fn Session.greeting(self) -> Text { "{pages.welcome}\n{@introduction()}" }
@@ -45,7 +41,7 @@ pub fn Session.answer(edit self, line: Str) -> Text {
     }
     :word(:hint) => @hint()
     :word(:look) => @introduction()
-    :word(:next) => if @index + 1 < designs.all.size {
+    :word(:next) => if @index + 1 < @levels.size {
       @go_to(@index + 1)
     } else {
       "This is the last maze. Type `mazes` to see them all."
@@ -83,12 +79,12 @@ fn Session.play(edit self, action: Action) -> Text {
 
 fn Session.invitation(self) -> Text {
   if @best.all(score => score is not none) { return "You've solved every maze." }
-  if @index + 1 < designs.all.size { "Type `next` to go on." } else { "Type `mazes` for the rest." }
+  if @index + 1 < @levels.size { "Type `next` to go on." } else { "Type `mazes` for the rest." }
 }
 
 fn Session.go_to(edit self, index: Size) -> Text {
-  if index >= designs.all.size { return "The mazes go from 1 to {designs.all.size}." }
-  @game = new_game(index)
+  if index >= @levels.size { return "The mazes go from 1 to {@levels.size}." }
+  @game = Game(@levels[index].open())
   @index = index
   @introduction()
 }
@@ -100,13 +96,15 @@ fn Session.hint(self) -> Text {
 }
 
 fn Session.scorecard(self) -> Text {
+  digits = "{@levels.size}".size
   List
-    .filled_by(designs.all.size, index => {
-      design = designs.all[index]
+    .filled_by(@levels.size, index => {
+      level = @levels[index]
       pointer = if index == @index { ">" } else { " " }
-      entry = "{pointer} {index + 1}  {design.name.pad_end(18)} par {"{design.par}".pad_start(2)}"
+      number = "{index + 1}".pad_start(digits)
+      entry = "{pointer} {number}  {level.name.pad_end(18)} par {"{level.par()}".pad_start(2)}"
       if @best[index] is some(count) {
-        "{entry}   {story.tell_score(count, design.par)}"
+        "{entry}   {story.tell_score(count, level.par())}"
       } else {
         entry
       }
@@ -114,13 +112,14 @@ fn Session.scorecard(self) -> Text {
     .join("\n")
 }
 
-fn Session.introduction(self) -> Text { @scene(designs.all[@index].tip) }
+fn Session.introduction(self) -> Text { @scene(@levels[@index].tip) }
 
-// The whole maze, with a caption below it.
-fn Session.scene(self, caption: Str) -> Text {
+// The whole maze, with any caption below it.
+fn Session.scene(self, caption: Str?) -> Text {
   maze = @game.puzzle.maze
-  title = "Maze {@index + 1} of {designs.all.size}: {designs.all[@index].name}"
+  title = "Maze {@index + 1} of {@levels.size}: {@levels[@index].name}"
   count = "Moves  {@game.move_count()}, par {@game.puzzle.par}"
   picture = draw.draw(maze, @game.state, @game.path, @style).join("\n")
-  "\n{title}\n{picture}\n{draw.gauges(maze, @game.state).join("\n")}\n{count}\n{caption}"
+  screen = "\n{title}\n{picture}\n{draw.gauges(maze, @game.state).join("\n")}\n{count}"
+  if caption is some(text) { "{screen}\n{text}" } else { screen }
 }

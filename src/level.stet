@@ -1,0 +1,36 @@
+// A maze on the game's list: one of the seven, or one from a file.
+import ./designs
+import ./puzzle { Puzzle }
+
+// One of the seven isn't checked until it's opened, so that the game starts at once.
+type Source = built_in(index: Size) | checked(Puzzle)
+
+pub type Level { pub readonly name: Text, pub readonly tip: Text?, source: Source }
+
+pub fn Level.new(take name: Text, take tip: Text?, take puzzle: Puzzle) -> Level {
+  Level { name, tip, source: :checked(puzzle) }
+}
+
+pub fn built_in() -> List<Level> {
+  List.filled_by(designs.all.size, index => {
+    design = designs.all[index]
+    Level { name: design.name, tip: design.tip, source: :built_in(index) }
+  })
+}
+
+pub fn Level.par(self) -> Int {
+  match @source {
+    :built_in(index) => designs.all[index].par
+    :checked(puzzle) => puzzle.par
+  }
+}
+
+pub fn Level.open(self) -> Puzzle {
+  // The par in the list of mazes is the one that was checked.
+  claim result.par == @par()
+
+  match @source {
+    :built_in(index) => Puzzle(designs.all[index]) catch e { panic("{@name} fails its check: {e}") }
+    :checked(puzzle) => puzzle
+  }
+}
