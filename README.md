@@ -2,11 +2,13 @@
 
 A water level puzzle for the terminal. A beach ball is trapped in a maze of pool chambers, and you
 can't touch it. Open gates and pump water, so that it floats up slanted ceilings and rolls down
-slanted floors until it's out. There are seven mazes, with pars from 3 to 13.
+slanted floors until it's out. There are seven mazes, with pars from 3 to 13, and you can
+[draw your own](#drawing-your-own-mazes).
 
     stet build
     tmp/main              # begins with the first maze
     tmp/main --maze 4
+    tmp/main --file mazes/three-more.txt
 
 Type one command on each line: `open 1`, `close 1` or `pump C B`, or for short `1` and `cb`. There
 are also `undo`, `restart`, `hint`, `look`, `mazes`, `maze 3`, `next`, `rules`, `help` and `quit`.
@@ -43,7 +45,91 @@ Here is the first maze after `open 1`:
   it's dry unless there's water right up to both sides, and a dry ball stops beside a full row.
 - **Par** is the fewest moves that free the ball.
 
-To add a maze, draw it in src/designs.stet. The tests refuse one that fails the check below.
+## Drawing your own mazes
+A maze file is plain text, with 1 to 50 mazes. [mazes/three-more.txt](mazes/three-more.txt) has
+three to copy from. Pull the Plug has its way out in the floor, Two Jugs has no gates, and Downhill
+Only has no pumps. This is the first:
+
+    name: Pull the Plug
+    tip: The way out is in the floor, and a floating ball can't sink to it.
+    water: A 19, B 4, C 8
+    pumps: B to C
+
+    ##############
+    #C       #####
+    #        #####
+    ####1#########
+    #### ###///###
+    #o## ##/  2 B#
+    #A        #  #
+    #\\\\\\   #  #
+    #######   3  #
+    ###########  #
+    ###########\ #
+    ############*#
+
+A maze begins with its `name:`, of 1 to 18 characters. The other three lines are optional, in any
+order and once at most, and come before the picture.
+- `tip:` is shown below the maze. It has 1 to 78 characters. Neither it nor the name may have
+  control characters.
+- `water:` gives each chamber's buckets, once at most. A square holds one, so A above has room for
+  20. A chamber that isn't listed is dry.
+- `pumps:` lists up to nine different pumps, with commas between them. Each runs one way, from one
+  chamber to another, and the two needn't touch.
+
+Blank lines, trailing spaces and Windows line ends are ignored.
+
+### The picture
+| Square | What it is |
+|-|-|
+| `#` | a wall |
+| `/` `\` | a slope, which is solid. `/` is high on the right, and `\` on the left |
+| a space | a square of a chamber |
+| `A` to `Z` | a square of a chamber, which also names it |
+| `o` | a square of a chamber, with the ball in it |
+| `1` to `9` | a gate, which begins closed |
+| `*` | a way out |
+
+1. The picture is a rectangle, at most 26 squares wide and 20 high, of just those characters.
+2. Every square on its edge is `#` or `*`. There's at least one `*`, on any edge, and none inside.
+   No water leaks out there, which is why the ball above floats until B is pumped dry.
+3. There's exactly one ball.
+4. Squares of a chamber that touch at a side, not just at a corner, are one chamber. Each chamber
+   has exactly one letter, in any of its squares.
+5. Letters begin at A and gates at 1, and none is skipped or repeated.
+6. A chamber has one water level, so no ridge may divide its floor: cut it off at any height, and
+   what's below has to be one piece. Its ceiling may be any shape. A above has three pockets in it.
+7. A gate joins two different chambers. They're to its left and right, as at gates 2 and 3, or above
+   and below it, as at gate 1. Its other two sides are walls or slopes.
+
+### Checking and playing
+    $ tmp/main --check mazes/three-more.txt
+    1 Pull the Plug: par 7, 279 positions, 0 lost: open 2, open 3, pump B C, open 1, close 1, close 3, pump B C
+    2 Two Jugs: par 7, 26 positions, 10 lost: pump A B, pump B C, pump C A, pump B C, pump A B, pump B A, pump C A
+    3 Downhill Only: par 7, 1274 positions, 1146 lost: open 1, close 1, open 2, open 3, open 4, close 4, open 5
+
+The game works out par. A position is the ball's square, the water in each chamber and which gates
+are open. All that moves can reach are counted, including the start and the wins, and a lost one has
+no way out. The route is a shortest one. In a tie, the first move that differs decides: gates by
+number, then pumps as listed.
+
+A maze that fails gets `refused, ` and the first of these that applies:
+
+| Reason | What to try |
+|-|-|
+| `the ball isn't at rest under water` | Fill the ball's row, and put it under a flat ceiling, a closed gate or a notch. |
+| `more than 20000 positions` | Use fewer gates or pumps, or less water. |
+| `no way out` | Look for a ceiling or a floor that needs a slope, or for too much or too little water. |
+| `out without a rise: ROUTE` | Block that route. It's the shortest such, even if it's longer than par. |
+| `out without a fall: ROUTE` | The same. |
+
+`--file FILE` plays the file's mazes in place of the seven, and `--maze N` then counts within it. If
+any is refused, nothing is played, and the refused lines go to standard error.
+
+The exit code is 1 if a maze is refused. It's 2, with just a message, if the file can't be read, has
+no maze or is badly written, if `--maze` is beyond its mazes, or if `--check` comes with `--file` or
+`--maze`. The message gives the line, and for a square the column. Something missing is reported at
+the maze's name.
 
 ## What's proved, checked and tested
 Proved, for any maze and any moves:

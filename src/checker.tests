@@ -38,3 +38,9 @@ test "a way out with no rise is reported before one with no fall, even if it's l
   expect verdict_on(two_ways.replace("#D  *", "#D  #"))
     == "1 Two Ways: refused, out without a fall: open 1"
 }
+
+test "the three mazes that come with the game pass, with a par of 7 or more" {
+  sketches = samples.mazes_in(samples.shipped)
+  expect sketches.size == 3
+  expect judge(sketches[each(0..3)]) is :passed(solved, _) and solved.par >= 7
+}

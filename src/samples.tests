@@ -1,6 +1,8 @@
 // Mazes that several tests use, each as it would be written in a file.
 import ./maze_file { Sketch }
 
+pub const shipped: [u8] = embed "../mazes/three-more.txt"
+
 pub const paddling_pool = `
   name: Paddling Pool
   tip: Keep the water on the ball's side.

@@ -1,0 +1,41 @@
+#!/bin/sh
+# Runs the built game on maze files: the one that comes with it, and some that nobody would write.
+set -e
+project=$(dirname "$0")/..
+shipped=$project/mazes/three-more.txt
+
+# README.md shows just what --check prints for the three mazes.
+"$PROGRAM" --check "$shipped" > checked
+grep -A 3 '\$ tmp/main --check' "$project/README.md" | tail -n 3 | cut -c 5- | cmp - checked
+
+# Playing the routes that it gives wins each of them in par.
+sed 's/.*lost: //; s/$/,next/' checked | tr ',' '\n' | "$PROGRAM" --file "$shipped" > played
+test "$(grep -c 'right on par!' played)" = 3
+grep -q "You've solved every maze." played
+
+# Runs the game, and fails unless it soon ends with the exit code that's given first.
+ends_with() {
+  expected=$1
+  shift
+  status=0
+  timeout 60 "$PROGRAM" "$@" 2> complaint || status=$?
+  test "$status" = "$expected"
+}
+
+# A file that never ends is given up at its first mistake.
+ends_with 2 --check /dev/zero
+grep -q 'line 1:' complaint
+{ echo 'name: Tall'; yes '###'; } | ends_with 2 --check /dev/stdin
+grep -q 'line 22:' complaint
+ends_with 2 --file .
+
+# Any number of blank lines and trailing spaces is ignored.
+{
+  yes '' | head -n 5000000
+  head -c 20000000 /dev/zero | tr '\0' ' '
+  echo
+  cat "$shipped"
+} | ends_with 0 --check /dev/stdin > padded
+cmp padded checked
+
+ends_with 101 --check "$shipped" > /dev/full
