@@ -34,7 +34,8 @@ otherwise.
 - A path that turns back is told a leg at a time, as in "falls 7 and rolls 3 right, then rolls 2
   left". A dry ball on anything solid, even a closed hatch, is said to be aground.
 - Arrows mark the ball's last path, except in gates. A chamber's letter steps aside for them, and
-  takes an arrow's place only if the path has covered the whole chamber.
+  takes an arrow's place only if the path has covered the whole chamber. The ball hides the letter
+  of a chamber that has just one square.
 - Undo takes a move off the count, and hints cost nothing.
 - Any maze can be played at any time, and going to one starts it afresh. Scores aren't saved.
 - A blank line draws the maze again, and the end of the input ends the game with exit code 0.

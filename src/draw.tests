@@ -121,6 +121,14 @@ test "after any move, arrows lead along the ball's path, and each chamber has it
     }
 
     expect path.all(spot => shown.has(spot))
-    expect letters.sorted() == List.filled_by(turn.maze.chambers.size, at => chamber_name(at))
+
+    // The ball hides the letter of a chamber that has no other square.
+    var names = List.filled_by(turn.maze.chambers.size, at => chamber_name(at))
+    if turn.maze.tile(turn.move.state.ball) is :room(at)
+        and turn.maze.chambers[at].capacity() == 1 {
+      names.retain(name => name != chamber_name(at))
+    }
+
+    expect letters.sorted() == names
   })
 }

@@ -1,25 +1,45 @@
 // The mazes are small enough that a test can try all that a player could ever do in them.
 import ./ball { State }
 import ./designs
+import ./doodles
 import ./maze { Maze }
 import ./moves { Action, Move }
 import ./puzzle { Puzzle }
+import ./samples
 
 pub data Turn { maze: read Maze, before: read State, action: Action, move: read Move }
 
-// Checks each move that can be made from each state that a player can get to, in each maze.
+const shipped_count = 3
+const doodle_count = 80
+
+// Checks each move that can be made from each state that a player can get to: in the seven mazes,
+// in the three that come in a file, and in some that are drawn at random.
 pub fn for_every_turn(check: fn(Turn)) {
-  opened = Puzzle(designs.all[each(0..designs.all.size)])
-  var waiting: List<State> = [opened.start], seen = Set.of(waiting)
+  index = each(0..designs.all.size + shipped_count + doodle_count)
+  if index < designs.all.size {
+    opened = Puzzle(designs.all[index])
+    expect visit(opened.maze, opened.start, check) >= opened.par
+    return
+  }
+
+  sketch =
+    samples.mazes_in(samples.shipped).get(index - designs.all.size) else doodles.doodle(index)
+  start = puzzle.starting_state(sketch.maze, sketch.ball, sketch.water)
+  expect visit(sketch.maze, start, check) > 1
+}
+
+// Returns the number of states.
+fn visit(maze: Maze, start: State, check: fn(Turn)) -> Size {
+  var waiting: List<State> = [start], seen = Set.of(waiting)
   while waiting.pop() is some(before) {
-    for action in moves.all_actions(opened.maze, before) {
-      move = moves.act(opened.maze, before, action) catch moves.Refusal(_) { continue }
-      check(Turn { maze: opened.maze, before, action, move })
-      if moves.is_out(opened.maze, move.state) or seen.has(move.state) { continue }
+    for action in moves.all_actions(maze, before) {
+      move = moves.act(maze, before, action) catch moves.Refusal(_) { continue }
+      check(Turn { maze, before, action, move })
+      if moves.is_out(maze, move.state) or seen.has(move.state) { continue }
       seen.add(move.state)
       waiting.push(move.state)
     }
   }
 
-  expect seen.size >= opened.par
+  seen.size
 }
