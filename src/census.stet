@@ -12,6 +12,7 @@ data Position { state: State, sources: List<Size> }
 // Returns none if there are more than `limit` positions.
 pub fn Census.of(maze: Maze, start: State, limit: Size) -> Census? {
   proved require moves.is_sound(maze, start)
+  claim terminates
 
   positions = try explore(maze, start, limit)
   Census { positions: positions.size, lost: count_lost(maze, positions) }
@@ -24,8 +25,13 @@ fn explore(maze: Maze, start: State, limit: Size) -> List<Position>? {
   var numbers = Map<State, Size>(), next = 0
   numbers[start] = 0
   while next < found.size {
+    invariant every position in found { moves.is_sound(maze, position.state) }
+    decreases max(limit - next, 0)
+
     if found.size > limit { return none }
     for state in successors(maze, found[next].state) {
+      invariant every position in found { moves.is_sound(maze, position.state) }
+
       if numbers.get(state) is some(known) {
         found[known].sources.push(next)
       } else {
@@ -43,6 +49,7 @@ fn explore(maze: Maze, start: State, limit: Size) -> List<Position>? {
 // Play ends when the ball is out.
 fn successors(maze: Maze, state: State) -> List<State> {
   proved require moves.is_sound(maze, state)
+  claim every after in result { moves.is_sound(maze, after) }
 
   var states = List<State>()
   if moves.is_out(maze, state) { return states }
@@ -63,7 +70,12 @@ fn count_lost(maze: Maze, positions: [Position]) -> Size {
   }
 
   while waiting.pop() is some(at) {
+    decreases can_win.count(can => not can) + waiting.size
+
+    spec work_left = can_win.count(can => not can) + waiting.size
     for source in positions[at].sources {
+      invariant can_win.count(can => not can) + waiting.size == work_left
+
       if can_win[source] { continue }
       can_win[source] = true
       waiting.push(source)

@@ -10,6 +10,16 @@ const max_positions = 20_000
 pub type Verdict = passed(Puzzle, Census) | too_many_positions | flawed(Flaw)
 
 pub fn judge(sketch: Sketch) -> Verdict {
+  // What's played is the maze that was drawn, with all its gates closed.
+  claim if result is :passed(solved, _) {
+    solved.maze == sketch.maze
+      and solved.start.ball == sketch.ball
+      and solved.start.water == sketch.water
+      and not solved.start.is_open.has(true)
+  }
+
+  claim terminates
+
   start = puzzle.starting_state(sketch.maze, sketch.ball, sketch.water) catch e {
     return :flawed(e)
   }

@@ -1,4 +1,6 @@
+import ./level { Level }
 import ./samples
+import ./session { Session }
 
 fn verdict_on(file: Str) -> Text {
   sketch = samples.mazes_in(file)[0]
@@ -43,4 +45,85 @@ test "the three mazes that come with the game pass, with a par of 7 or more" {
   sketches = samples.mazes_in(samples.shipped)
   expect sketches.size == 3
   expect judge(sketches[each(0..3)]) is :passed(solved, _) and solved.par >= 7
+}
+
+// Plays the route that the check gave, and expects it to win in par after both a rise and a fall.
+fn expect_playable(sketch: Sketch, solved: Puzzle) {
+  var player = Session([Level(sketch.name, sketch.tip, solved)], 0), told = ""
+  for action in solved.route {
+    expect player.answer("look").lines().all(line => line.char_count() <= 80)
+    expect player.answer("hint").starts_with("Try `{command.spell(action)}`")
+    told.add(player.answer(command.spell(action)))
+  }
+
+  expect told.contains(" rises ") and told.contains(" falls ")
+  expect told.ends_with("right on par! You've solved every maze.")
+}
+
+// One character of a file is replaced, or has another put before it.
+data Slip { at: u16, mark: u8, is_insertion: Bool }
+
+test "a file with a few slips in it is turned down, or else can be won in par" (
+  choice: u8,
+  slips: [Slip; 3],
+  count: u8,
+) {
+  set_time_limit(120s)
+  originals = [samples.paddling_pool, samples.old_friend, samples.plughole, two_ways]
+  var file = copy originals[Int(choice) % originals.size].bytes
+  marks = "###   //\\\\**o129ABDZ:,\n\r\t".bytes + [0, 0xff]
+  for slip in slips[..1 + Int(count) % 3] {
+    at = Int(slip.at) * 37 % file.size
+    mark = marks[Int(slip.mark) % marks.size]
+    if slip.is_insertion { file.insert(at, mark) } else { file[at] = mark }
+  }
+
+  sketches = samples.mazes_in(file) catch mistake {
+    expect mistake.message().starts_with("line ")
+    return
+  }
+
+  verdict = judge(sketches[0])
+  expect verdict.line(0, "Slip").starts_with("1 Slip: ")
+  if verdict is :passed(solved, _) { expect_playable(sketches[0], solved) }
+}
+
+test "whichever square of a maze is changed, it's turned down, or else can be won in par" {
+  set_time_limit(120s)
+  mark: u8 = each('#', ' ', '/', '\\', '*')
+  var passes = 0
+  for at in 0..samples.paddling_pool.size {
+    var file = copy samples.paddling_pool.bytes
+    file[at] = mark
+    sketch = samples.mazes_in(file)[0] catch _ { continue }
+    :passed(solved, _) = judge(sketch) else continue
+    expect_playable(sketch, solved)
+    passes += 1
+  }
+
+  expect passes > 0
+}
+
+const widest = `
+  name: Eighteen Letters..
+  water: A 8, C 12
+  pumps: C to B, D to E, E to F, F to G, G to H, H to I, I to J, J to K, Y to Z
+  #########*################
+  #C     #/B#D#E#F#G#H#I#J##
+  #      #  ################
+  ########  #K#L#M#N#O#P#Q##
+  #Ao ####  ################
+  #\\ ####  #R#S#T#U#V#W#X##
+  ###    1  ################
+  ###\\\\\  #Y#Z############
+  ########  ################
+  ########  ################
+  ########  ################
+  ##########################
+  `
+
+test "the widest maze, with every letter and nine pumps, fits in 80 columns" {
+  sketch = samples.mazes_in(widest)[0]
+  :passed(solved, _) = judge(sketch) else panic("it's Paddling Pool with more chambers")
+  expect_playable(sketch, solved)
 }

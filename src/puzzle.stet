@@ -90,6 +90,17 @@ pub fn solve(maze: Maze, start: State) -> Puzzle {
   proved require is_fair_start(maze, start)
   claim if succeeds { result.maze == maze and result.start == start }
 
+  // A maze is only refused for the first flaw that it really has, and with a shortest route.
+  claim if fails flaw {
+    match flaw {
+      :no_escape => search.is_trapped(maze, start, none)
+      :escapes_without_going(direction, route) => search.is_escape(maze, start, direction, route)
+        and search.takes_exactly(maze, start, direction, route.size)
+        and (direction is :up or search.is_trapped(maze, start, Direction.up))
+      else => false
+    }
+  }
+
   route = search.shortest_escape(maze, start) else fail Flaw.no_escape
   if search.shortest_escape(maze, start, :up) is some(without_rise) {
     fail Flaw.escapes_without_going(:up, without_rise)

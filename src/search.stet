@@ -1,5 +1,5 @@
 // Finds the shortest way to free the ball, by trying every move from every state in turn.
-part proofs/search
+part proofs/search, proofs/finite
 
 import ./ball { Direction, State }
 import ./maze { Maze }
@@ -77,6 +77,8 @@ pub fn shortest_escape(maze: Maze, start: State, banned: Direction? = none) -> L
     is_escape(maze, start, banned, actions) and takes_exactly(maze, start, banned, actions.size)
   }
 
+  claim terminates
+
   var visits: List<Visit> = [Visit { state: start, reached_by: none, route: proof_only([]) }]
   var seen = Set<State>(), next = 0
   seen.add(start)
@@ -88,6 +90,12 @@ pub fn shortest_escape(maze: Maze, start: State, banned: Direction? = none) -> L
     invariant every visit in visits { is_genuine(maze, start, banned, visit) }
     invariant every at in 0..next { is_explored(maze, banned, visits, visits[at]) }
 
+    // No state is visited twice, and there are only so many.
+    invariant seen.size == visits.size and are_possible(maze, start.is_open.size, seen)
+    invariant every visit in visits { visit.state.is_open.size == start.is_open.size }
+    decreases max(state_bound(maze, start.is_open.size) - next, 0)
+
+    proof are_few(maze, start.is_open.size, seen)
     choices = options(maze, visits[next].state, banned)
     spec visits_before = visits
     spec here = visits[next]
@@ -95,6 +103,8 @@ pub fn shortest_escape(maze: Maze, start: State, banned: Direction? = none) -> L
       invariant visits_before.is_prefix_of(visits) and is_linked(visits)
       invariant every visit in visits { is_genuine(maze, start, banned, visit) }
       invariant is_in_order(visits, next) and are_visited(visits, seen)
+      invariant seen.size == visits.size and are_possible(maze, start.is_open.size, seen)
+      invariant every visit in visits { visit.state.is_open.size == start.is_open.size }
       invariant every earlier in 0..at {
         is_known(maze, visits, choices[earlier].move, here.route.size + 1)
       }
@@ -130,6 +140,7 @@ fn options(maze: Maze, state: State, banned: Direction?) -> List<Option> {
   claim every option in result {
     is_allowed(maze, state, banned, option.action, option.move)
       and moves.is_sound(maze, option.move.state)
+      and option.move.state.is_open.size == state.is_open.size
   }
 
   claim every action: Action { is_listed(maze, state, banned, action, result) }
@@ -160,6 +171,7 @@ fn actions_to(visits: [Visit], last: Size) -> List<Action> {
   var actions = List<Action>(), at = last
   while visits[at].reached_by is some((previous, action)) {
     invariant at < visits.size and visits[at].route + actions.reversed() == visits[last].route
+    decreases at
 
     actions.push(action)
     at = previous

@@ -119,6 +119,17 @@ fn lowest_place(maze: Maze, is_open: [Bool], water: [Int], from: Size) -> Size? 
 
   if water[from] == 0 { return none }
 
+  // In a maze with many chambers, most have no way to spill, and this is much quicker than `reach`.
+  if not has_outlet(maze, is_open, from, level(maze, water, from)) {
+    prove every to in 0..water.size { not can_run(maze, is_open, water, from, to) } by {
+      if can_run(maze, is_open, water, from, to) {
+        route_has_open_ends(maze, is_open, water, from, to)
+      }
+    }
+
+    return none
+  }
+
   reached = reach(maze, is_open, water, from)
   var lowest: Size? = none, height = level(maze, water, from)
   for to, chamber in maze.chambers {
@@ -146,6 +157,17 @@ fn lowest_place(maze: Maze, is_open: [Bool], water: [Int], from: Size) -> Size? 
   }
 
   lowest
+}
+
+fn has_outlet(maze: Maze, is_open: [Bool], chamber: Size, height: Height) -> Bool {
+  claim result == has_gate_below(maze, is_open, chamber, height)
+
+  for number, gate in maze.gates {
+    is_here = gate.first == chamber or gate.second == chamber
+    if is_here and is_open[number] and gate.sill < height { return true }
+  }
+
+  false
 }
 
 // Which chambers the top bucket of `from` can get into. It never climbs above where it started, so
