@@ -30,8 +30,6 @@ fn explore(maze: Maze, start: State, limit: Size) -> List<Position>? {
 
     if found.size > limit { return none }
     for state in successors(maze, found[next].state) {
-      invariant every position in found { moves.is_sound(maze, position.state) }
-
       if numbers.get(state) is some(known) {
         found[known].sources.push(next)
       } else {

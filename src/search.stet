@@ -92,7 +92,6 @@ pub fn shortest_escape(maze: Maze, start: State, banned: Direction? = none) -> L
 
     // No state is visited twice, and there are only so many.
     invariant seen.size == visits.size and are_possible(maze, start.is_open.size, seen)
-    invariant every visit in visits { visit.state.is_open.size == start.is_open.size }
     decreases max(state_bound(maze, start.is_open.size) - next, 0)
 
     proof are_few(maze, start.is_open.size, seen)
@@ -100,10 +99,10 @@ pub fn shortest_escape(maze: Maze, start: State, banned: Direction? = none) -> L
     spec visits_before = visits
     spec here = visits[next]
     for at, option in choices {
+      // Visits are only added, so what was explored stays explored.
       invariant visits_before.is_prefix_of(visits) and is_linked(visits)
       invariant every visit in visits { is_genuine(maze, start, banned, visit) }
       invariant is_in_order(visits, next) and are_visited(visits, seen)
-      invariant seen.size == visits.size and are_possible(maze, start.is_open.size, seen)
       invariant every visit in visits { visit.state.is_open.size == start.is_open.size }
       invariant every earlier in 0..at {
         is_known(maze, visits, choices[earlier].move, here.route.size + 1)

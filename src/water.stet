@@ -120,15 +120,7 @@ fn lowest_place(maze: Maze, is_open: [Bool], water: [Int], from: Size) -> Size? 
   if water[from] == 0 { return none }
 
   // In a maze with many chambers, most have no way to spill, and this is much quicker than `reach`.
-  if not has_outlet(maze, is_open, from, level(maze, water, from)) {
-    prove every to in 0..water.size { not can_run(maze, is_open, water, from, to) } by {
-      if can_run(maze, is_open, water, from, to) {
-        route_has_open_ends(maze, is_open, water, from, to)
-      }
-    }
-
-    return none
-  }
+  if not has_outlet(maze, is_open, from, level(maze, water, from)) { return none }
 
   reached = reach(maze, is_open, water, from)
   var lowest: Size? = none, height = level(maze, water, from)

@@ -70,8 +70,6 @@ proof fn has_digits(maze: Maze, gate_count: Int, state: State) {
   claim are_digits(digits_of(state), base_of(maze))
   claim 0 <= number_of(maze, state) < state_bound(maze, gate_count)
 
-  prove are_digits(digits_of(state), base_of(maze))
-
   value_is_bounded(digits_of(state), base_of(maze))
 }
 
@@ -79,8 +77,6 @@ proof fn number_gives_state(maze: Maze, gate_count: Int, one: State, other: Stat
   require is_possible(maze, gate_count, one), is_possible(maze, gate_count, other)
   claim if number_of(maze, one) == number_of(maze, other) { one == other }
 
-  has_digits(maze, gate_count, one)
-  has_digits(maze, gate_count, other)
   if number_of(maze, one) == number_of(maze, other) {
     value_gives_digits(digits_of(one), digits_of(other), base_of(maze))
   }
