@@ -53,3 +53,4 @@ otherwise.
 - Mistakes come before refusals: the whole file is read, and `--maze` is compared with it, before
   any maze is checked.
 - `--check` prints each line as soon as it's known, and ends as the game does if it can't write.
+- A maze file may be a pipe, which is read until it ends or has a mistake.

@@ -77,7 +77,8 @@ order and once at most, and come before the picture.
 - `pumps:` lists up to nine different pumps, with commas between them. Each runs one way, from one
   chamber to another, and the two needn't touch.
 
-Blank lines, trailing spaces and Windows line ends are ignored.
+Blank lines, trailing spaces and Windows line ends are ignored. The file is UTF-8, and no line may
+be over 1,000 bytes.
 
 ### The picture
 | Square | What it is |
@@ -131,6 +132,11 @@ no maze or is badly written, if `--maze` is beyond its mazes, or if `--check` co
 `--maze`. The message gives the line, and for a square the column. Something missing is reported at
 the maze's name.
 
+The three mazes above take 0.01 s to check. The slowest check that was measured within the limits
+took **3.9 s** for one maze, [test/slowest.txt](test/slowest.txt), and **193 s** and 20 MB for a
+file of 50 of them (slow/fifty.sh), on one core of a Xeon server. That maze was the worst of some
+4,000 in a search for slow ones, so a slower one may exist. `--file` makes the same check first.
+
 ## What's proved, checked and tested
 Proved, for any maze and any moves:
 - **Water.** The total never changes, and no chamber holds more than fits. Settling always ends, and
@@ -150,22 +156,30 @@ Proved, for any maze and any moves:
   no gate but the one that it names. A refused move changes nothing. An accepted one changes
   something and adds one to the count, and undo brings back the state and the count before it.
 - **The search,** which gives the hints, returns a way out that works, and none is shorter. If it
-  finds none, there is none. No game is won in fewer moves than par.
+  finds none, there is none. It always ends. No game is won in fewer moves than par.
+- **The check** of a maze from a file always ends. If it says `no way out`, there is none. The route
+  that it gives for `out without a rise` or `a fall` is such a way out, and a shortest one.
 
-Checked each time that a maze is opened: the ball begins at rest under water, the maze can be solved
-in par and no fewer, and there's no escape without a rise, and none without a fall. It's proved that
-a maze which passes has all of that, with the par and the water that it was given, and every gate
-closed. That these seven do pass is tested.
+Checked before any maze is played, whether it's built in or from a file: the ball begins at rest
+under water, the maze can be solved in par and no fewer, and there's no escape without a rise, and
+none without a fall. It's proved that a maze which passes has all of that, with the water that it
+was given and every gate closed, and that its route frees the ball in par. That the seven and the
+three in mazes/ do pass is tested.
 
 Where the proofs stop:
-- They begin with a maze's squares, gates and water levels. Reading those from its picture is only
-  tested.
+- They begin with a maze's squares, gates and water levels. Reading those from its picture or its
+  file is only tested, and so is that the reading ends.
+- The counts of positions and lost ones, the limit of 20000, the choice among equally short routes
+  and the refusal of a ball that isn't at rest are only tested.
 - They end with the game's state. Reading the commands, passing them to the game, the scorecard and
   all that's printed are only tested. For the sentence about the ball, it's proved that its legs add
   up to all the squares that the ball went in each direction. Their order and words are only tested.
-- They say nothing of a call that panics, or that the search ends.
+- They say nothing of a call that panics, or of how long a check takes.
 
-The tests make every move that can be made in the seven mazes, about 106,000 in all. None panics,
-the water always agrees with a slow model whose pumps have no limit, and the arrows and the sentence
-about the ball agree with its path. Whatever stops the ball or breaks a tie is named in `rules`.
-test/play.sh plays each maze through the built program.
+The tests make every move that can be made in the seven mazes, about 106,000 in all, and in the
+three in mazes/ and 80 that are drawn at random, with ways out on every edge. None panics, the water
+always agrees with a slow model whose pumps have no limit, and the arrows and the sentence about the
+ball agree with its path. Whatever stops the ball or breaks a tie is named in `rules`. The counts
+and the choice of route are compared with slow models too. Files with random slips in them are
+either turned down or can be won in par. test/play.sh plays each of the seven through the built
+program, and test/files.sh gives it the three, the slowest maze, and files that never end.

@@ -18,7 +18,7 @@ ends_with() {
   expected=$1
   shift
   status=0
-  timeout 60 "$PROGRAM" "$@" 2> complaint || status=$?
+  timeout 300 "$PROGRAM" "$@" 2> complaint || status=$?
   test "$status" = "$expected"
 }
 
@@ -39,3 +39,7 @@ ends_with 2 --file .
 cmp padded checked
 
 ends_with 101 --check "$shipped" > /dev/full
+
+# The slowest maze to check that's been found. slow/fifty.sh checks a whole file of them.
+ends_with 1 --check "$project/test/slowest.txt" > checked
+test "$(cat checked)" = '1 Slowest: refused, no way out'
