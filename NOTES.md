@@ -1,14 +1,10 @@
 # Notes
 
 ## Open questions
-The ticket for maze files left these open, so they were decided here. The owner may want them
-otherwise.
-- May a way out be inside the picture? No. "On any edge" is taken to mean that every `*` is on one.
-- May a pump be listed twice? No. "Nine different pumps" is taken to make that a mistake.
-- What's a character in a name or a tip? One Unicode code point. Line separators and the marks that
-  turn text around count as control characters, since they can garble a terminal.
-- How long may a line be? 1,000 bytes, not counting trailing spaces, so that a file with no line
-  ends can't fill the memory. Only a line padded with spaces or zeros could be that long and right.
+- What if a maze's water would run through a gate that begins open? The ticket doesn't say, and
+  playing it as written would break rule 2. It's refused, with `the water isn't at rest`, as a ball
+  that would move is. So the first screen always has just the water that `water:` gives. The owner
+  may prefer that it settle before the first screen.
 
 ## Rules that must always hold
 1. No water appears or vanishes, and no chamber holds more than fits.
@@ -23,6 +19,8 @@ otherwise.
    changes something is counted.
 7. Water and the ball obey the same rules in any accepted maze. No water leaks from a way out.
 8. No file crashes the game or keeps it checking forever.
+9. Whenever a maze begins or begins again, just the gates on its `open:` line are open, the count is
+   0, and there's no move to take back. With no such line, every gate begins closed.
 
 ## Other rules
 - Water moves in whole buckets, so joined pools can end up to a bucket apart. A bucket stays put if
@@ -30,7 +28,7 @@ otherwise.
 - A pump never moves more buckets in one go than the maze has, in case the water goes round and
   round. That limit cuts no pump short in the seven mazes.
 - A pump that would leave all the water where it was is refused.
-- All gates begin closed, and hold no water themselves. The ball can rest in an open one.
+- Gates hold no water themselves. The ball can rest in an open one.
 - A path that turns back is told a leg at a time, as in "falls 7 and rolls 3 right, then rolls 2
   left". A dry ball on anything solid, even a closed hatch, is said to be aground.
 - Arrows mark the ball's last path, except in gates. A chamber's letter steps aside for them, and
@@ -48,6 +46,10 @@ otherwise.
 - A maze file is UTF-8, and may begin with a byte-order mark. Spaces around a name, a tip or an
   entry don't matter, and two mazes may have the same name. An empty `tip:`, `water:` or `pumps:`
   line is a mistake.
+- A character in a name or a tip is one Unicode code point. Line separators and the marks that turn
+  text around count as control characters.
+- A line's trailing spaces don't count toward its 1,000 bytes.
+- A gate on an `open:` line is one digit, as in the picture, so `02` is a mistake.
 - Only one mistake in a file is reported. One about a whole chamber is reported at its letter, or at
   its first square if it has none. A letter or a number that's skipped counts as something missing.
 - Mistakes come before refusals: the whole file is read, and `--maze` is compared with it, before
