@@ -28,7 +28,7 @@ const dip = `
 
 test "counts the start, the wins and the lost positions, up to the limit and no further" {
   walls = picture.read_maze(paddling_pool, "CB")
-  start = puzzle.starting_state(walls, picture.find_ball(paddling_pool), [8, 0, 12])
+  start = puzzle.starting_state(walls, picture.find_ball(paddling_pool), [8, 0, 12], [false])
   expect Census.of(walls, start, each(9, 10)) == Census { positions: 9, lost: 5 }
   expect Census.of(walls, start, each(0..9)) is none
 }
@@ -52,7 +52,7 @@ fn model_positions(walls: Maze, start: State) -> List<State> {
 test "the positions are those of a slow model, and a lost one is one that has no hint" {
   walls = picture.read_maze(dip, each("", "DB", "DB BD AC", "DA BC", "BD DC"))
   buckets = [2, each(0, 3, 7), each(0, 1), each(0, 3, 6)]
-  start = puzzle.starting_state(walls, picture.find_ball(dip), buckets)
+  start = puzzle.starting_state(walls, picture.find_ball(dip), buckets, [false, false])
   states = model_positions(walls, start)
   lost = states.count(state => {
     not moves.is_out(walls, state) and search.shortest_escape(walls, state) is none

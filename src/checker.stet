@@ -10,17 +10,17 @@ const max_positions = 20_000
 pub type Verdict = passed(Puzzle, Census) | too_many_positions | flawed(Flaw)
 
 pub fn judge(sketch: Sketch) -> Verdict {
-  // What's played is the maze that was drawn, with all its gates closed.
+  // What's played is the maze that was drawn, with just the gates open that it lists.
   claim if result is :passed(solved, _) {
     solved.maze == sketch.maze
       and solved.start.ball == sketch.ball
       and solved.start.water == sketch.water
-      and not solved.start.is_open.has(true)
+      and solved.start.is_open == sketch.is_open
   }
 
   claim terminates
 
-  start = puzzle.starting_state(sketch.maze, sketch.ball, sketch.water) catch e {
+  start = puzzle.starting_state(sketch.maze, sketch.ball, sketch.water, sketch.is_open) catch e {
     return :flawed(e)
   }
 
@@ -47,6 +47,7 @@ pub fn Verdict.line(self, index: Size, name: Str) -> Text {
 fn tell_flaw(flaw: Flaw) -> Text {
   match flaw {
     :ball_not_submerged | :ball_not_trapped => "the ball isn't at rest under water"
+    :water_not_settled => "the water isn't at rest"
     :no_escape => "no way out"
     :escapes_without_going(:up, route) => "out without a rise: {spell_route(route)}"
     :escapes_without_going(:down, route) => "out without a fall: {spell_route(route)}"

@@ -15,7 +15,7 @@ pub fn doodle(seed: Int) -> Sketch {
       if rng.chance(0.3) { chamber.capacity() } else { rng.below(chamber.capacity() + 1) }
     })
 
-    _ = puzzle.starting_state(sketch.maze, sketch.ball, water) catch _ { continue }
+    _ = puzzle.starting_state(sketch.maze, sketch.ball, water, sketch.is_open) catch _ { continue }
     return Sketch { ..sketch, water }
   }
 }

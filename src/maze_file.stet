@@ -12,7 +12,14 @@ const max_name_chars = 18
 const max_tip_chars = 78
 
 // A maze that's well written, but hasn't been checked. Its water fits.
-pub data Sketch { name: Text, tip: Text?, maze: Maze, ball: Spot, water: List<Int> }
+pub data Sketch {
+  name: Text,
+  tip: Text?,
+  maze: Maze,
+  ball: Spot,
+  water: List<Int>,
+  is_open: List<Bool>,
+}
 
 // Lines and columns count from 1.
 pub type Mistake =
@@ -213,7 +220,8 @@ fn Draft.finish(self) -> Sketch {
     maze.pumps = pumps.value
   }
 
-  Sketch { name: @name.value, tip: @tip, maze, ball, water }
+  is_open = List.filled(maze.gates.size, false)
+  Sketch { name: @name.value, tip: @tip, maze, ball, water, is_open }
 }
 
 fn require_chamber(line: Size, maze: Maze, chamber: Size) {

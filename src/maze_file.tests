@@ -32,6 +32,7 @@ test "reads a maze's name, tip, water, pumps and picture" {
       maze: picture.read_maze(drawn, "CB BA"),
       ball: Spot { row: 1, column: 3 },
       water: [3, 0, 2],
+      is_open: [false, false],
     },
   ]
 }

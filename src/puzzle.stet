@@ -19,6 +19,7 @@ pub type Flaw =
   | water_does_not_fit
   | ball_not_submerged
   | ball_not_trapped
+  | water_not_settled
   | no_escape
   | wrong_par(fewest_moves: Int)
   | escapes_without_going(Direction, route: List<Action>)
@@ -54,7 +55,8 @@ pub fn Puzzle.new(design: Design) -> Puzzle {
   }
 
   maze = picture.read_maze(design.picture, design.pumps)
-  start = starting_state(maze, picture.find_ball(design.picture), design.water)
+  all_closed = List.filled(maze.gates.size, false)
+  start = starting_state(maze, picture.find_ball(design.picture), design.water, all_closed)
   puzzle = solve(maze, start)
   if puzzle.par != design.par { fail Flaw.wrong_par(puzzle.par) }
   puzzle
@@ -66,22 +68,27 @@ pub spec fn is_fair_start(maze: Maze, start: State) -> Bool {
     and ball.is_at_rest(maze, start, start.ball)
 }
 
-pub fn starting_state(maze: Maze, spot: Spot, buckets: [Int]) -> State {
+pub fn starting_state(maze: Maze, spot: Spot, buckets: [Int], is_open: [Bool]) -> State {
+  require is_open.size == maze.gates.size
   claim if succeeds {
     is_fair_start(maze, result) and result.ball == spot and result.water == buckets
   }
 
-  claim if succeeds {
-    result.is_open.size == maze.gates.size and not result.is_open.has(true)
+  claim if succeeds { result.is_open == is_open }
+
+  // Water is only refused if it would run, which it never does with every gate closed.
+  claim if fails Flaw.water_not_settled {
+    not water.is_settled(maze, is_open, buckets) and is_open.has(true)
   }
 
-  start = State { ball: spot, water: buckets, is_open: List.filled(maze.gates.size, false) }
+  start = State { ball: spot, water: buckets, is_open }
   if not water.has_room_for(maze, start.water) { fail Flaw.water_does_not_fit }
   if maze.tile(start.ball) is not :room(_) or not ball.is_submerged(maze, start, start.ball) {
     fail Flaw.ball_not_submerged
   }
 
   if ball.trace_path(maze, start).size > 1 { fail Flaw.ball_not_trapped }
+  if not water.is_still(maze, start.is_open, start.water) { fail Flaw.water_not_settled }
   start
 }
 

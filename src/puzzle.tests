@@ -56,3 +56,41 @@ test "a maze is refused if its water, its ball or its par is wrong" {
   expect check(dip, [2, 0, 1, 6], "", 4) fails Flaw.no_escape
   expect check(dip, [2, 0, 1, 6], "DB", each(3, 5)) fails Flaw.wrong_par(4)
 }
+
+fn begin(drawn: Str, buckets: [Int], is_open: [Bool]) -> State {
+  starting_state(picture.read_maze(drawn, ""), picture.find_ball(drawn), buckets, is_open)
+}
+
+const locks = `
+  ######*#
+  #oA#B#C#
+  ## # # #
+  ## 1 2 #
+  ########
+  `
+
+test "a gate can begin open between pools that are dry, level or a bucket apart" {
+  (left, right) = each((0, 0), (2, 2), (3, 3), (1, 0), (2, 3))
+  start = begin(locks, [4, left, right], [false, true])
+  expect start.is_open == [false, true] and start.water == [4, left, right]
+}
+
+test "a maze is refused if its water would run through a gate that begins open" {
+  expect begin(locks, [4, 2, 0], [false, true]) fails Flaw.water_not_settled
+  expect begin(locks, [4, 1, 3], [false, true]) fails Flaw.water_not_settled
+  expect begin(dip, [2, 0, 1, 6], [false, true]) fails Flaw.water_not_settled
+}
+
+test "water that's at rest at each gate alone is refused if it would run through both" {
+  is_first_open = each(false, true)
+  expect begin(locks, [4, 2, 1], [is_first_open, not is_first_open]).water == [4, 2, 1]
+  expect begin(locks, [4, 2, 1], [true, true]) fails Flaw.water_not_settled
+}
+
+test "a ball under a hatch that begins open isn't at rest, even if it's dry above" {
+  expect begin(only_up, [each(0, 1), 2], [true]) fails Flaw.ball_not_trapped
+}
+
+test "a flaw of the ball is reported before water that would run" {
+  expect begin(locks, [3, 0, 0], [true, false]) fails Flaw.ball_not_submerged
+}

@@ -24,7 +24,7 @@ pub fn for_every_turn(check: fn(Turn)) {
 
   sketch =
     samples.mazes_in(samples.shipped).get(index - designs.all.size) else doodles.doodle(index)
-  start = puzzle.starting_state(sketch.maze, sketch.ball, sketch.water)
+  start = puzzle.starting_state(sketch.maze, sketch.ball, sketch.water, sketch.is_open)
   expect visit(sketch.maze, start, check) > 1
 }
 

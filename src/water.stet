@@ -221,6 +221,13 @@ pub fn has_room_for(maze: Maze, water: [Int]) -> Bool {
   true
 }
 
+pub fn is_still(maze: Maze, is_open: [Bool], water: [Int]) -> Bool {
+  proved require fits(maze.chambers, water)
+  claim result == is_settled(maze, is_open, water)
+
+  next_flow(maze, is_open, water) is none
+}
+
 pub fn level(maze: Maze, water: [Int], chamber: Size) -> Height {
   maze.chambers[chamber].levels[water[chamber]]
 }
