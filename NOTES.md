@@ -49,7 +49,7 @@
 - A character in a name or a tip is one Unicode code point. Line separators and the marks that turn
   text around count as control characters.
 - A line's trailing spaces don't count toward its 1,000 bytes.
-- A gate on an `open:` line is one digit, as in the picture, so `02` is a mistake.
+- A gate on an `open:` line is numbered as in a command, so `02` is gate 2.
 - Only one mistake in a file is reported. One about a whole chamber is reported at its letter, or at
   its first square if it has none. A letter or a number that's skipped counts as something missing.
 - Mistakes come before refusals: the whole file is read, and `--maze` is compared with it, before

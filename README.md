@@ -68,7 +68,7 @@ Only has no pumps. This is the first:
     ###########\ #
     ############*#
 
-A maze begins with its `name:`, of 1 to 18 characters. The other three lines are optional, in any
+A maze begins with its `name:`, of 1 to 18 characters. The other four lines are optional, in any
 order and once at most, and come before the picture.
 - `tip:` is shown below the maze. It has 1 to 78 characters. Neither it nor the name may have
   control characters.
@@ -76,6 +76,28 @@ order and once at most, and come before the picture.
   20. A chamber that isn't listed is dry.
 - `pumps:` lists up to nine different pumps, with commas between them. Each runs one way, from one
   chamber to another, and the two needn't touch.
+- `open:` lists the gates that begin open, as in `open: 3, 2`: one or more of the picture's, in any
+  order and once each, with commas between them. The others begin closed, as all do without this
+  line. It costs no move, and `restart` or going to the maze again brings them back open.
+
+The water has to be at rest with those gates open. Below, gates 2 and 3 have to be shut in time.
+Gate 1 couldn't begin open, since A would drain through it.
+
+    name: Left Ajar
+    water: A 9, B 3, C 18
+    pumps: C to B
+    open: 3, 2
+    #############*####
+    #C        ##/B####
+    #         #/  ####
+    ##########/   2D #
+    #Ao  #####    #  #
+    #\\  #####    #  #
+    ###   1E 3    #  #
+    ###\\\\\\\    #  #
+    ##########    #  #
+    ##########    #  #
+    ##################
 
 Blank lines, trailing spaces and Windows line ends are ignored. The file is UTF-8, and no line may
 be over 1,000 bytes.
@@ -88,7 +110,7 @@ be over 1,000 bytes.
 | a space | a square of a chamber |
 | `A` to `Z` | a square of a chamber, which also names it |
 | `o` | a square of a chamber, with the ball in it |
-| `1` to `9` | a gate, which begins closed |
+| `1` to `9` | a gate, which begins closed unless `open:` lists it |
 | `*` | a way out |
 
 1. The picture is a rectangle, at most 26 squares wide and 20 high, of just those characters.
@@ -119,6 +141,7 @@ A maze that fails gets `refused, ` and the first of these that applies:
 | Reason | What to try |
 |-|-|
 | `the ball isn't at rest under water` | Fill the ball's row, and put it under a flat ceiling, a closed gate or a notch. |
+| `the water isn't at rest` | It would run through a gate that begins open. Close that gate, or give each chamber the water that it would end with. |
 | `more than 20000 positions` | Use fewer gates or pumps, or less water. |
 | `no way out` | Look for a ceiling or a floor that needs a slope, or for too much or too little water. |
 | `out without a rise: ROUTE` | Block that route. It's the shortest such, even if it's longer than par. |

@@ -28,7 +28,8 @@ fn parse_word(word: Str) -> Command? {
   none
 }
 
-fn parse_number(word: Str) -> Size? {
+// Players count from 1, and the result counts from 0.
+pub fn parse_number(word: Str) -> Size? {
   number = try word.parse_digits(10)
   if number == 0 { none } else { Size.of(number - 1) }
 }

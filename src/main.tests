@@ -506,3 +506,69 @@ test "if any maze is refused, nothing is played" with scenarios {
     expect complaint(run_with(mazes, "--file mazes.txt --maze 5")).contains("--maze")
   })
 }
+
+// Left Ajar's picture, under another name and other lines.
+fn ajar_as(name: Str, lines: [Str]) -> Text {
+  "name: {name}\n{lines.join("\n")}\n{samples.left_ajar.lines()[4..].join("\n")}"
+}
+
+const ajar_water_and_pumps = "water: A 9, B 3, C 18\npumps: C to B"
+
+fn overflow() -> Text { ajar_as("Overflow", [ajar_water_and_pumps, "open: 2"]) }
+
+test "--check works from the gates that begin open" with scenarios {
+  with_game(() => {
+    all_shut = ajar_as("All Shut", [ajar_water_and_pumps])
+    head_start = ajar_as("Head Start", ["open: 3", ajar_water_and_pumps])
+    ran = run_with(
+      [all_shut, overflow(), head_start, samples.left_ajar, samples.level_pools],
+      "--check mazes.txt",
+    )
+    expect ran == CommandResult {
+      stdout: """
+        1 All Shut: par 4, 490 positions, 434 lost: open 1, open 3, close 3, pump C B
+        2 Overflow: par 5, 490 positions, 434 lost: open 1, close 2, open 3, close 3, pump C B
+        3 Head Start: par 3, 490 positions, 434 lost: open 1, close 3, pump C B
+        4 Left Ajar: par 4, 490 positions, 434 lost: open 1, close 2, close 3, pump C B
+        5 Level Pools: par 3, 33 positions, 18 lost: open 1, close 1, pump C B
+
+        """,
+    }
+
+    too_little = ajar_as("Too Little", ["water: A 9, C 18", "pumps: C to B", "open: 2, 3"])
+    expect run_with([too_little, overflow()], "--check mazes.txt") == CommandResult {
+      exit_code: 1,
+      stdout: """
+        1 Too Little: refused, no way out
+        2 Overflow: par 5, 490 positions, 434 lost: open 1, close 2, open 3, close 3, pump C B
+
+        """,
+    }
+  })
+}
+
+test "a badly written open line is reported by its number" with scenarios {
+  with_game(() => {
+    arguments = "{each("--check", "--file")} mazes.txt"
+    absent = ajar_as("No Such Gate", [ajar_water_and_pumps, "open: 2, 4"])
+    expect complaint(run_with(["{overflow()}\n{absent}"], arguments))
+      == "beachball: mazes.txt: line 19: this maze has no gate 4\n"
+
+    twice = ajar_as("Twice", ["open: 3, 2, 3", ajar_water_and_pumps])
+    expect complaint(run_with([twice], arguments))
+      == "beachball: mazes.txt: line 2: gate 3 is listed twice\n"
+
+    words = ajar_as("Words", [ajar_water_and_pumps, "open: 2 and 3"])
+    expect complaint(run_with([words], arguments))
+      == "beachball: mazes.txt: line 4: open gates have to be written like `open: 3, 2`\n"
+  })
+}
+
+test "a maze whose water would run at the start is refused, and isn't played" with scenarios {
+  with_game(() => {
+    leaky = samples.left_ajar.replace("open: 3, 2", "open: 1")
+    refusal = "1 Left Ajar: refused, the water isn't at rest\n"
+    expect run_with([leaky], "--check mazes.txt") == CommandResult { exit_code: 1, stdout: refusal }
+    expect run_with([leaky], "--file mazes.txt") == CommandResult { exit_code: 1, stderr: refusal }
+  })
+}

@@ -1,7 +1,8 @@
 // Reads a file of mazes, whose format is in README.md. A mistake that shows in one line is reported
 // before the next is read, so no file can make this hold more than the limits allow.
+import ./command
 import ./lines { Line }
-import ./maze { Maze, Pump, Spot, chamber_name }
+import ./maze { Maze, Pump, Spot, chamber_name, gate_name }
 import ./picture { Fault, PictureError }
 
 const max_mazes = 50
@@ -44,6 +45,7 @@ data Draft {
   tip: Text? = none,
   water: Numbered<List<Fill>>? = none,
   pumps: Numbered<List<Pump>>? = none,
+  open_gates: Numbered<List<Size>>? = none,
   rows: List<Numbered<Text>> = [],
 }
 
@@ -101,18 +103,27 @@ fn Draft.add_field(edit self, line: Size, key: Str, value: Str) {
     "tip" => @tip is not none
     "water" => @water is not none
     "pumps" => @pumps is not none
-    else => refuse(line, "a line with a colon has to begin `name:`, `tip:`, `water:` or `pumps:`")
+    "open" => @open_gates is not none
+    else => refuse(
+      line,
+      "a line with a colon has to begin `name:`, `tip:`, `water:`, `pumps:` or `open:`",
+    )
   }
 
   if not @rows.is_empty() {
     refuse(line, "a maze's `{key}:` line has to come before its picture")
   }
 
-  if is_given { refuse(line, "this maze already has a `{key}:` line") }
+  if is_given {
+    article = if key == "open" { "an" } else { "a" }
+    refuse(line, "this maze already has {article} `{key}:` line")
+  }
+
   match key {
     "tip" => @tip = read_text(line, key, value, max_tip_chars)
     "water" => @water = Numbered { line, value: read_water(line, value) }
-    else => @pumps = Numbered { line, value: read_pumps(line, value) }
+    "pumps" => @pumps = Numbered { line, value: read_pumps(line, value) }
+    else => @open_gates = Numbered { line, value: read_open_gates(line, value) }
   }
 }
 
@@ -157,6 +168,18 @@ fn read_pumps(line: Size, list: Str) -> List<Pump> {
   }
 
   pumps
+}
+
+fn read_open_gates(line: Size, list: Str) -> List<Size> {
+  var gates = List<Size>()
+  for entry in list.split(',') {
+    gate = command.parse_number(entry.trim())
+      else refuse(line, "open gates have to be written like `open: 3, 2`")
+    if gates.has(gate) { refuse(line, "gate {gate_name(gate)} is listed twice") }
+    gates.push(gate)
+  }
+
+  gates
 }
 
 fn parse_fill(entry: Str) -> Fill? {
@@ -220,7 +243,17 @@ fn Draft.finish(self) -> Sketch {
     maze.pumps = pumps.value
   }
 
-  is_open = List.filled(maze.gates.size, false)
+  var is_open = List.filled(maze.gates.size, false)
+  if @open_gates is some(gates) {
+    for gate in gates.value {
+      if gate >= maze.gates.size {
+        refuse(gates.line, "this maze has no gate {gate_name(gate)}")
+      }
+
+      is_open[gate] = true
+    }
+  }
+
   Sketch { name: @name.value, tip: @tip, maze, ball, water, is_open }
 }
 

@@ -78,7 +78,7 @@ test "a line that's out of place is refused" {
   expect mistake_with("name: Pool", each("tip: Hi", "###", "Name: Pool"))
     == "line 1: a maze has to begin with a `name:` line"
   expect mistake_with("tip:", each("par:", " tip:", "Tip:"))
-    == "line 2: a line with a colon has to begin `name:`, `tip:`, `water:` or `pumps:`"
+    == "line 2: a line with a colon has to begin `name:`, `tip:`, `water:`, `pumps:` or `open:`"
   expect mistake_with("water:", "water").starts_with("line 3, column 1: a square has to be")
   expect mistake_with("A 3", "A 3{" ".repeat(1000)}, B 1")
     == "line 3: this line is over 1000 bytes long"
@@ -114,6 +114,62 @@ test "there are at most nine pumps, all different, between chambers that exist" 
   expect mistake_in("name: P\npumps: {nine}\n{tanks}") == "no mistake"
   expect mistake_in("name: P\npumps: {nine}, D to A\n{tanks}")
     == "line 2: a maze can have at most 9 pumps"
+}
+
+// The pool, with this as its second line.
+fn pool_with(line: Str) -> Text { pool.replace("Pool", "Pool\n{line}") }
+
+test "just the gates that are listed begin open, and nothing else changes" {
+  (list, first, second) = each(
+    ("1", true, false),
+    ("2", false, true),
+    ("02", false, true),
+    ("1, 2", true, true),
+    ("2,1", true, true),
+    ("  2 ,  1 \r", true, true),
+  )
+
+  expect mazes_in(pool_with("open: {list}"))
+    == [Sketch { ..mazes_in(pool)[0], is_open: [first, second] }]
+}
+
+test "an open line can be anywhere among the others, and is only for its own maze" {
+  rows = pool.lines()
+  at = each(1..=4)
+  file = (rows[..at] + ["open: 2"] + rows[at..] + rows).join("\n")
+  expect mazes_in(file).map(sketch => sketch.is_open) == [[false, true], [false, false]]
+}
+
+test "an open line can only be given once, before the picture" {
+  expect mistake_in(pool_with("open: 1\nopen: 2"))
+    == "line 3: this maze already has an `open:` line"
+  expect mistake_in("{pool}\nopen: 1")
+    == "line 11: a maze's `open:` line has to come before its picture"
+}
+
+test "an open line lists gates that exist, once each, with commas between them" {
+  expect mistake_in(pool_with("open: 2, 1, {each("2", "02")}")) == "line 2: gate 2 is listed twice"
+  absent = each(3, 9, 10)
+  expect mistake_in(pool_with("open: 1, {absent}")) == "line 2: this maze has no gate {absent}"
+  expect mistake_in("name: P\nopen: 1\n#*##\n#Ao#\n####") == "line 2: this maze has no gate 1"
+
+  odd = each(
+    "",
+    ",",
+    "1,",
+    ",1",
+    "1,,2",
+    "1 2",
+    "1 and 2",
+    "none",
+    "0",
+    "-1",
+    "+1",
+    "1.0",
+    "9".repeat(30),
+  )
+  expect mistake_in(pool_with("open: {odd}"))
+    == "line 2: open gates have to be written like `open: 3, 2`"
 }
 
 fn tank(columns: Int, rows: Int) -> Text {

@@ -124,6 +124,42 @@ pub const nine_locks = `
   ######################
   `
 
+pub const left_ajar = `
+  name: Left Ajar
+  water: A 9, B 3, C 18
+  pumps: C to B
+  open: 3, 2
+  #############*####
+  #C        ##/B####
+  #         #/  ####
+  ##########/   2D #
+  #Ao  #####    #  #
+  #\\  #####    #  #
+  ###   1E 3    #  #
+  ###\\\\\\\    #  #
+  ##########    #  #
+  ##########    #  #
+  ##################
+  `
+
+pub const level_pools = `
+  name: Level Pools
+  water: A 12, C 18, D 2
+  pumps: C to B
+  open: 2
+  ################*#
+  ####C        ##/B#
+  ####         #/  #
+  #############/   #
+  #D 2Ao  #####    #
+  ####\\  #####    #
+  ######      1    #
+  ######\\\\\\\    #
+  #############    #
+  #############    #
+  ##################
+  `
+
 pub fn mazes_in(file: [u8]) -> List<Sketch> {
   var rest: List<u8>? = copy file
   maze_file.read_mazes(() => rest.take())

@@ -13,6 +13,10 @@ sed 's/.*lost: //; s/$/,next/' checked | tr ',' '\n' | "$PROGRAM" --file "$shipp
 test "$(grep -c 'right on par!' played)" = 3
 grep -q "You've solved every maze." played
 
+# README.md's maze with gates that begin open passes.
+sed -n '/name: Left Ajar/,/^$/p' "$project/README.md" | cut -c 5- > ajar.txt
+"$PROGRAM" --check ajar.txt | grep -q 'open 1, close 2, close 3, pump C B'
+
 # Runs the game, and fails unless it soon ends with the exit code that's given first.
 ends_with() {
   expected=$1
