@@ -2,6 +2,7 @@
 import server/scenarios { CommandResult, becomes_true, run_command, start_command, write_file }
 import ./command { Word }
 import ./designs
+import ./pages
 import ./samples
 
 fn with_game(scene: fn()) { scenarios.run(main, autostart: false, scene) }
@@ -571,4 +572,195 @@ test "a maze whose water would run at the start is refused, and isn't played" wi
     expect run_with([leaky], "--check mazes.txt") == CommandResult { exit_code: 1, stdout: refusal }
     expect run_with([leaky], "--file mazes.txt") == CommandResult { exit_code: 1, stderr: refusal }
   })
+}
+
+// This has apostrophes in place of backticks too.
+const left_ajar_played = `
+  Maze 1 of 1: Left Ajar
+  ███████████████████████████████████████OUT████████████
+  ███~C~~~~~~~~~~~~~~~~~~~~~~~~~██████/// B ████████████
+  ███~~~~~~~~~~~~~~~~~~~~~~~~~~~███///      ████████████
+  ██████████████████████████████///         :2: D    ███
+  ███~A~(o)~~~~~~███████████████            ███      ███
+  ███\\\\\\~~~~~~███████████████            ███      ███
+  █████████~~~~~~~~~[1] E    :3:            ███      ███
+  █████████\\\\\\\\\\\\\\\\\\\\\            ███      ███
+  ██████████████████████████████            ███      ███
+  ██████████████████████████████____________███      ███
+  ██████████████████████████████████████████████████████
+  Water  A 9/9   B 3/30   C 18/18   D 0/14   E 0/2
+  Gates  1 closed   2 open   3 open
+  Pumps  C to B
+  Moves  0, par 4
+  There's no move to take back.
+  That gate is already open.
+  Try 'open 1'. The ball can be out in 4 moves.
+
+  Maze 1 of 1: Left Ajar
+  ███████████████████████████████████████OUT████████████
+  ███~C~~~~~~~~~~~~~~~~~~~~~~~~~██████/// B ████████████
+  ███~~~~~~~~~~~~~~~~~~~~~~~~~~~███///      ████████████
+  ██████████████████████████████///         :2: D    ███
+  ███ A  >  v    ███████████████            ███      ███
+  ███\\\\\\ v    ███████████████            ███      ███
+  █████████ >  >  > :1: E  > :3:(o)         ███      ███
+  █████████\\\\\\\\\\\\\\\\\\\\\~~~~~~~~~~~~███      ███
+  ██████████████████████████████~~~~~~~~~~~~███      ███
+  ██████████████████████████████~~~~~~~~~~~~███      ███
+  ██████████████████████████████████████████████████████
+  Water  A 0/9   B 12/30   C 18/18   D 0/14   E 0/2
+  Gates  1 open   2 open   3 open
+  Pumps  C to B
+  Moves  1, par 4
+  Gate 1 opens. A loses 9 and B gains 9.
+  The ball falls 2 and rolls 8 right. It's afloat in B.
+
+  Maze 1 of 1: Left Ajar
+  ███████████████████████████████████████OUT████████████
+  ███~C~~~~~~~~~~~~~~~~~~~~~~~~~██████/// B ████████████
+  ███~~~~~~~~~~~~~~~~~~~~~~~~~~~███///      ████████████
+  ██████████████████████████████///         :2: D    ███
+  ███ A          ███████████████            ███      ███
+  ███\\\\\\      ███████████████            ███      ███
+  █████████         :1: E    [3](o)         ███      ███
+  █████████\\\\\\\\\\\\\\\\\\\\\~~~~~~~~~~~~███      ███
+  ██████████████████████████████~~~~~~~~~~~~███      ███
+  ██████████████████████████████~~~~~~~~~~~~███      ███
+  ██████████████████████████████████████████████████████
+  Water  A 0/9   B 12/30   C 18/18   D 0/14   E 0/2
+  Gates  1 open   2 open   3 closed
+  Pumps  C to B
+  Moves  2, par 4
+  Gate 3 closes. No water moves.
+  The ball doesn't move. It's afloat in B.
+
+  Maze 1 of 1: Left Ajar
+  ███████████████████████████████████████OUT████████████
+  ███~C~~~~~~~~~~~~~~~~~~~~~~~~~██████/// B ████████████
+  ███~~~~~~~~~~~~~~~~~~~~~~~~~~~███///      ████████████
+  ██████████████████████████████///         [2] D    ███
+  ███ A          ███████████████            ███      ███
+  ███\\\\\\      ███████████████            ███      ███
+  █████████         :1: E    [3](o)         ███      ███
+  █████████\\\\\\\\\\\\\\\\\\\\\~~~~~~~~~~~~███      ███
+  ██████████████████████████████~~~~~~~~~~~~███      ███
+  ██████████████████████████████~~~~~~~~~~~~███      ███
+  ██████████████████████████████████████████████████████
+  Water  A 0/9   B 12/30   C 18/18   D 0/14   E 0/2
+  Gates  1 open   2 closed   3 closed
+  Pumps  C to B
+  Moves  3, par 4
+  Gate 2 closes. No water moves.
+  The ball doesn't move. It's afloat in B.
+
+  Maze 1 of 1: Left Ajar
+  ███████████████████████████████████████(o)████████████
+  ███ C                         ██████///~^~████████████
+  ███                           ███///~>~~^~████████████
+  ██████████████████████████████///~>~~^~~B~[2] D    ███
+  ███ A          ███████████████~>~~^~~~~~~~███      ███
+  ███\\\\\\      ███████████████~^~~~~~~~~~~███      ███
+  █████████         :1: E    [3]~^~~~~~~~~~~███      ███
+  █████████\\\\\\\\\\\\\\\\\\\\\~~~~~~~~~~~~███      ███
+  ██████████████████████████████~~~~~~~~~~~~███      ███
+  ██████████████████████████████~~~~~~~~~~~~███      ███
+  ██████████████████████████████████████████████████████
+  Water  A 0/9   B 30/30   C 0/18   D 0/14   E 0/2
+  Gates  1 open   2 closed   3 closed
+  Pumps  C to B
+  Moves  4, par 4
+  The pump runs. B gains 18 and C loses 18.
+  The ball rises 6 and rolls 3 right. It's out.
+  The ball is free in 4 moves, right on par! You've solved every maze.
+  `
+
+test "gates that begin open are shown open, cost no move, and shut like any other" with scenarios {
+  with_game(() => {
+    ran = run_with([samples.left_ajar], "--file mazes.txt", "undo,open 2,hint,1,close 3,2,cb")
+    expect ran.exit_code == 0 and ran.stderr == ""
+    expect ran.stdout.replace("`", "'")
+      == "{pages.welcome}\n\n{left_ajar_played}\n".replace("`", "'")
+  })
+}
+
+const level_pools_begun = `
+  Maze 1 of 1: Level Pools
+  ████████████████████████████████████████████████OUT███
+  ████████████~C~~~~~~~~~~~~~~~~~~~~~~~~~██████/// B ███
+  ████████████~~~~~~~~~~~~~~~~~~~~~~~~~~~███///      ███
+  ███████████████████████████████████████///         ███
+  ███~D~~~~:2:~A~(o)~~~~~~███████████████            ███
+  ████████████\\\\\\~~~~~~███████████████            ███
+  ██████████████████~~~~~~~~~~~~~~~~~~[1]            ███
+  ██████████████████\\\\\\\\\\\\\\\\\\\\\            ███
+  ███████████████████████████████████████            ███
+  ███████████████████████████████████████            ███
+  ██████████████████████████████████████████████████████
+  Water  A 12/12   B 0/30   C 18/18   D 2/2
+  Gates  1 closed   2 open
+  Pumps  C to B
+  Moves  0, par 3
+  `
+
+const level_pools_shut = `
+  Maze 1 of 1: Level Pools
+  ████████████████████████████████████████████████OUT███
+  ████████████~C~~~~~~~~~~~~~~~~~~~~~~~~~██████/// B ███
+  ████████████~~~~~~~~~~~~~~~~~~~~~~~~~~~███///      ███
+  ███████████████████████████████████████///         ███
+  ███~D~~~~[2]~A~(o)~~~~~~███████████████            ███
+  ████████████\\\\\\~~~~~~███████████████            ███
+  ██████████████████~~~~~~~~~~~~~~~~~~[1]            ███
+  ██████████████████\\\\\\\\\\\\\\\\\\\\\            ███
+  ███████████████████████████████████████            ███
+  ███████████████████████████████████████            ███
+  ██████████████████████████████████████████████████████
+  Water  A 12/12   B 0/30   C 18/18   D 2/2
+  Gates  1 closed   2 closed
+  Pumps  C to B
+  Moves  1, par 3
+  Gate 2 closes. No water moves.
+  The ball doesn't move. It's under water in A.
+  `
+
+test "undo, restart and going to the maze again each bring a gate back open" with scenarios {
+  with_game(() => {
+    screens = [
+      pages.welcome,
+      level_pools_begun,
+      level_pools_shut,
+      "{level_pools_begun}\nYou take back a move.",
+      level_pools_shut,
+      level_pools_begun,
+      level_pools_shut,
+      level_pools_begun,
+    ]
+    expect run_with([samples.level_pools], "--file mazes.txt", "2,undo,close 2,restart,2,maze 1")
+      == CommandResult { stdout: screens.join("\n\n") + "\n" }
+  })
+}
+
+fn level_from(file: Str) -> Level {
+  sketch = samples.mazes_in(file)[0]
+  :passed(solved, _) = checker.judge(sketch) else panic("{sketch.name} passes its check")
+  Level(sketch.name, sketch.tip, solved)
+}
+
+test "whatever was typed, a maze begins again with just its own listed gates open" (
+  lines: List<Typed>,
+) {
+  set_time_limit(120s)
+  var player =
+    Session([samples.left_ajar, samples.level_pools, samples.old_friend].map(level_from), 0)
+  for (command, gates) in [
+    ("restart", "1 closed   2 open   3 open"),
+    ("maze 1", "1 closed   2 open   3 open"),
+    ("next", "1 closed   2 open"),
+    ("next", "1 closed"),
+    ("maze 1", "1 closed   2 open   3 open"),
+  ] {
+    for typed in lines { _ = player.answer(typed.line) }
+    expect player.answer(command).contains("\nGates  {gates}\nPumps  C to B\nMoves  0, par")
+    expect player.answer("undo") == "There's no move to take back."
+  }
 }
