@@ -69,7 +69,13 @@ test "a file with a few slips in it is turned down, or else can be won in par" (
   count: u8,
 ) {
   set_time_limit(120s)
-  originals = [samples.paddling_pool, samples.old_friend, samples.plughole, two_ways]
+  originals = [
+    samples.paddling_pool,
+    samples.old_friend,
+    samples.plughole,
+    two_ways,
+    samples.level_pools,
+  ]
   var file = copy originals[Int(choice) % originals.size].bytes
   marks = "###   //\\\\**o129ABDZ:,\n\r\t".bytes + [0, 0xff]
   for slip in slips[..1 + Int(count) % 3] {

@@ -180,6 +180,7 @@ test "water settles as the model says, in every maze" (
   var pools = copy start
   water.settle(walls, is_open, edit pools)
   expect pools == model_settle(walls, is_open, start)
+  expect water.is_still(walls, is_open, start) == runs(walls, is_open, start).is_empty()
 }
 
 // The pump as README.md gives it, with no limit on how many buckets it moves.

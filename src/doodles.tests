@@ -6,8 +6,9 @@ import ./maze_file { Sketch }
 import ./puzzle
 import ./samples
 
-// The maze is well written, and its ball is at rest under water.
-pub fn doodle(seed: Int) -> Sketch {
+// The maze is well written, its water is at rest, and so is its ball, under water. Each bit of
+// `open_bits` opens a gate.
+pub fn doodle(seed: Int, open_bits: Int) -> Sketch {
   var rng = random.new(seed)
   loop {
     sketch = samples.mazes_in(scribble(edit rng))[0] catch _ { continue }
@@ -15,8 +16,9 @@ pub fn doodle(seed: Int) -> Sketch {
       if rng.chance(0.3) { chamber.capacity() } else { rng.below(chamber.capacity() + 1) }
     })
 
-    _ = puzzle.starting_state(sketch.maze, sketch.ball, water, sketch.is_open) catch _ { continue }
-    return Sketch { ..sketch, water }
+    is_open = List.filled_by(sketch.maze.gates.size, gate => ((open_bits >> gate) & 1) == 1)
+    _ = puzzle.starting_state(sketch.maze, sketch.ball, water, is_open) catch _ { continue }
+    return Sketch { ..sketch, water, is_open }
   }
 }
 

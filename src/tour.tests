@@ -10,20 +10,25 @@ import ./samples
 pub data Turn { maze: read Maze, before: read State, action: Action, move: read Move }
 
 const shipped_count = 3
-const doodle_count = 80
+const closed_doodle_count = 80
+
+// Three for each way in which some of a doodle's four gates can begin open.
+const open_doodle_count = 3 * 15
 
 // Checks each move that can be made from each state that a player can get to: in the seven mazes,
 // in the three that come in a file, and in some that are drawn at random.
 pub fn for_every_turn(check: fn(Turn)) {
-  index = each(0..designs.all.size + shipped_count + doodle_count)
+  closed_count = designs.all.size + shipped_count + closed_doodle_count
+  index = each(0..closed_count + open_doodle_count)
   if index < designs.all.size {
     opened = Puzzle(designs.all[index])
     expect visit(opened.maze, opened.start, check) >= opened.par
     return
   }
 
-  sketch =
-    samples.mazes_in(samples.shipped).get(index - designs.all.size) else doodles.doodle(index)
+  open_bits = if index < closed_count { 0 } else { 1 + index % 15 }
+  sketch = samples.mazes_in(samples.shipped).get(index - designs.all.size)
+    else doodles.doodle(index, open_bits)
   start = puzzle.starting_state(sketch.maze, sketch.ball, sketch.water, sketch.is_open)
   expect visit(sketch.maze, start, check) > 1
 }
