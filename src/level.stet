@@ -7,7 +7,17 @@ type Source = built_in(index: Size) | checked(Puzzle)
 
 pub type Level { pub readonly name: Text, pub readonly tip: Text?, source: Source }
 
+// One of the seven begins with its gates closed, and one from a file with them as it was checked.
+pub spec fn Level.begins_with(self, is_open: [Bool]) -> Bool {
+  match @source {
+    :built_in(_) => not is_open.has(true)
+    :checked(puzzle) => is_open == puzzle.start.is_open
+  }
+}
+
 pub fn Level.new(take name: Text, take tip: Text?, take puzzle: Puzzle) -> Level {
+  claim result.begins_with(puzzle.start.is_open)
+
   Level { name, tip, source: :checked(puzzle) }
 }
 
@@ -28,6 +38,8 @@ pub fn Level.par(self) -> Int {
 pub fn Level.open(self) -> Puzzle {
   // The par in the list of mazes is the one that was checked.
   claim result.par == @par()
+
+  claim @begins_with(result.start.is_open)
 
   match @source {
     :built_in(index) => Puzzle(designs.all[index]) catch e { panic("{@name} fails its check: {e}") }

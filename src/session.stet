@@ -16,8 +16,18 @@ pub type Session {
   best: List<Size?>,
   pub readonly has_quit: Bool = false,
 }
+  claim @index < @levels.size and @levels[@index].begins_with(@game.puzzle.start.is_open)
+
+// The gates are as this maze begins, and no move is counted.
+spec fn Session.is_fresh(self) -> Bool {
+  @levels.get(@index) is some(level)
+    and level.begins_with(@game.state.is_open)
+    and @game.move_count() == 0
+}
 
 pub fn Session.new(take levels: List<Level>, index: Size, style: draw.Style = :plain) -> Session {
+  claim result.levels == levels and result.index == index and result.is_fresh()
+
   game = Game(levels[index].open())
   Session { best: List.filled(levels.size, none), levels, style, index, game }
 }
@@ -25,6 +35,8 @@ pub fn Session.new(take levels: List<Level>, index: Size, style: draw.Style = :p
 pub fn Session.greeting(self) -> Text { "{pages.welcome}\n{@introduction()}" }
 
 pub fn Session.answer(edit self, line: Str) -> Text {
+  claim if command.parse(line) is some(:word(:restart)) { @index == old @index and @is_fresh() }
+
   match command.parse(line) else return "That isn't a command. Type `help` to see them." {
     :act(action) => @play(action)
     :flip(gate) =>
@@ -83,6 +95,8 @@ fn Session.invitation(self) -> Text {
 }
 
 fn Session.go_to(edit self, index: Size) -> Text {
+  claim if index < @levels.size { @index == index and @is_fresh() }
+
   if index >= @levels.size { return "The mazes go from 1 to {@levels.size}." }
   @game = Game(@levels[index].open())
   @index = index
