@@ -80,25 +80,6 @@ order and once at most, and come before the picture.
   order and once each, with commas between them. The others begin closed, as all do without this
   line. It costs no move, and `restart` or going to the maze again brings them back open.
 
-The water has to be at rest with those gates open. Below, gates 2 and 3 have to be shut in time.
-Gate 1 couldn't begin open, since A would drain through it.
-
-    name: Left Ajar
-    water: A 9, B 3, C 18
-    pumps: C to B
-    open: 3, 2
-    #############*####
-    #C        ##/B####
-    #         #/  ####
-    ##########/   2D #
-    #Ao  #####    #  #
-    #\\  #####    #  #
-    ###   1E 3    #  #
-    ###\\\\\\\    #  #
-    ##########    #  #
-    ##########    #  #
-    ##################
-
 Blank lines, trailing spaces and Windows line ends are ignored. The file is UTF-8, and no line may
 be over 1,000 bytes.
 
@@ -124,6 +105,27 @@ be over 1,000 bytes.
    what's below has to be one piece. Its ceiling may be any shape. A above has three pockets in it.
 7. A gate joins two different chambers. They're to its left and right, as at gates 2 and 3, or above
    and below it, as at gate 1. Its other two sides are walls or slopes.
+
+### Gates that begin open
+The water has to be at rest with the `open:` gates open, so that a maze begins with just the water
+that it was given. In this maze, gates 2 and 3 have to be shut in time. Gate 1 couldn't begin open,
+since A would drain through it.
+
+    name: Left Ajar
+    water: A 9, B 3, C 18
+    pumps: C to B
+    open: 3, 2
+    #############*####
+    #C        ##/B####
+    #         #/  ####
+    ##########/   2D #
+    #Ao  #####    #  #
+    #\\  #####    #  #
+    ###   1E 3    #  #
+    ###\\\\\\\    #  #
+    ##########    #  #
+    ##########    #  #
+    ##################
 
 ### Checking and playing
     $ tmp/main --check mazes/three-more.txt
@@ -181,17 +183,20 @@ Proved, for any maze and any moves:
 - **The search,** which gives the hints, returns a way out that works, and none is shorter. If it
   finds none, there is none. It always ends. No game is won in fewer moves than par.
 - **The check** of a maze from a file always ends. If it says `no way out`, there is none. The route
-  that it gives for `out without a rise` or `a fall` is such a way out, and a shortest one.
+  that it gives for `out without a rise` or `a fall` is such a way out, and a shortest one. If it
+  says `the water isn't at rest`, some gate begins open, and some bucket could get lower.
+- **Beginning.** At the start, after `restart` and on going to a maze, the count is 0, and the gates
+  are as that maze was checked with. In the seven, they're all closed.
 
-Checked before any maze is played, whether it's built in or from a file: the ball begins at rest
-under water, the maze can be solved in par and no fewer, and there's no escape without a rise, and
-none without a fall. It's proved that a maze which passes has all of that, with the water that it
-was given and every gate closed, and that its route frees the ball in par. That the seven and the
-three in mazes/ do pass is tested.
+Checked before any maze is played, whether it's built in or from a file: the water begins at rest,
+and so does the ball, under water. The maze can be solved in par and no fewer, and there's no escape
+without a rise, and none without a fall. It's proved that a maze which passes has all of that, with
+just the water and the open gates that it was given, and that its route frees the ball in par. That
+the seven and the three in mazes/ do pass is tested.
 
 Where the proofs stop:
 - They begin with a maze's squares, gates and water levels. Reading those from its picture or its
-  file is only tested, and so is that the reading ends.
+  file is only tested, as are reading the `open:` line and that the reading ends.
 - The counts of positions and lost ones, the limit of 20000, the choice among equally short routes
   and the refusal of a ball that isn't at rest are only tested.
 - They end with the game's state. Reading the commands, passing them to the game, the scorecard and
@@ -200,9 +205,10 @@ Where the proofs stop:
 - They say nothing of a call that panics, or of how long a check takes.
 
 The tests make every move that can be made in the seven mazes, about 106,000 in all, and in the
-three in mazes/ and 80 that are drawn at random, with ways out on every edge. None panics, the water
-always agrees with a slow model whose pumps have no limit, and the arrows and the sentence about the
-ball agree with its path. Whatever stops the ball or breaks a tie is named in `rules`. The counts
-and the choice of route are compared with slow models too. Files with random slips in them are
-either turned down or can be won in par. test/play.sh plays each of the seven through the built
-program, and test/files.sh gives it the three, the slowest maze, and files that never end.
+three in mazes/ and 125 that are drawn at random, with ways out on every edge, and some with gates
+that begin open. None panics, the water always agrees with a slow model whose pumps have no limit,
+and the arrows and the sentence about the ball agree with its path. Whatever stops the ball or
+breaks a tie is named in `rules`. The counts and the choice of route are compared with slow models
+too. Files with random slips in them are either turned down or can be won in par. test/play.sh plays
+each of the seven through the built program, and test/files.sh gives it the three, the slowest maze,
+and files that never end.
