@@ -35,6 +35,7 @@ pub fn Session.new(take levels: List<Level>, index: Size, style: draw.Style = :p
 pub fn Session.greeting(self) -> Text { "{pages.welcome}\n{@introduction()}" }
 
 pub fn Session.answer(edit self, line: Str) -> Text {
+  claim @levels == old @levels
   claim if command.parse(line) is some(:word(:restart)) { @index == old @index and @is_fresh() }
 
   match command.parse(line) else return "That isn't a command. Type `help` to see them." {
