@@ -170,23 +170,24 @@ Proved, for any maze and any moves:
   than there was, and never siphons any into or out of a chamber whose open gates are above all the
   water. A chamber whose gates are all closed keeps its water, unless it's pumped.
 - **Pumps.** A pump stops just when the rule above says, or once it has moved as many buckets as the
-  maze has. If all the gates at either end are closed, it runs until the source is dry or the target
-  is full.
+  maze has. If its source or its target has no open gate, it runs until the source is dry or the
+  target is full.
 - **The ball** goes one square at a time, and never into a wall, a slope or a closed gate. No gate
   closes on it. It only rises from under water, only falls when it's dry, and takes each slope to
   the side that the rule gives. It always stops, and not before the rule says: it's never left under
   water with nothing above it, or in the air with nothing below it.
-- **Moves.** A move is accepted just if the ball isn't out yet and it opens a closed gate, closes an
-  open one that the ball isn't in, or runs one of the maze's pumps and so moves some water. It works
-  no gate but the one that it names. A refused move changes nothing. An accepted one changes
-  something and adds one to the count, and undo brings back the state and the count before it.
-- **The search,** which gives the hints, returns a way out that works, and none is shorter. If it
-  finds none, there is none. It always ends. No game is won in fewer moves than par.
-- **The check** of a maze from a file always ends. If it says `no way out`, there is none. The route
-  that it gives for `out without a rise` or `a fall` is such a way out, and a shortest one. If it
-  says `the water isn't at rest`, some gate begins open, and some bucket could get lower.
-- **Beginning.** At the start, after `restart` and on going to a maze, the count is 0, and the gates
-  are as that maze was checked with. In the seven, they're all closed.
+- **Moves.** Until the ball is out, you can open any closed gate, close any open one that the ball
+  isn't in, or run any of the maze's pumps that would move some water. Any other move is refused,
+  and changes nothing. An accepted move changes something, adds one to the count, and works no gate
+  but the one that it names. Undo brings back the position and the count before it.
+- **The search,** which the hints and the check use, finds a way out that works, and none is
+  shorter. If it finds none, there is none. The same holds when it looks for a way out with no rise,
+  or with no fall. It always ends. No game is won in fewer moves than par.
+- **The check** of a maze from a file always ends. Its test for water at rest only fails if some
+  gate begins open and some bucket could get lower.
+- **Beginning.** At the start, after `restart` and on going to a maze, the count is 0, and the same
+  gates are open as when that maze was checked. In the seven, they're all closed. That the water and
+  the ball go back to their places too is only tested.
 
 Checked before any maze is played, whether it's built in or from a file: the water begins at rest,
 and so does the ball, under water. The maze can be solved in par and no fewer, and there's no escape
@@ -197,11 +198,15 @@ the seven and the three in mazes/ do pass is tested.
 Where the proofs stop:
 - They begin with a maze's squares, gates and water levels. Reading those from its picture or its
   file is only tested, as are reading the `open:` line and that the reading ends.
-- The counts of positions and lost ones, the limit of 20000, the choice among equally short routes
-  and the refusal of a ball that isn't at rest are only tested.
-- They end with the game's state. Reading the commands, passing them to the game, the scorecard and
-  all that's printed are only tested. For the sentence about the ball, it's proved that its legs add
-  up to all the squares that the ball went in each direction. Their order and words are only tested.
+- It's only tested that a good maze passes the check, and that a refusal gives the right reason and
+  route. The search and the test for water at rest are proved, but not the step that turns their
+  answers into a refusal.
+- The counts of positions and lost ones, the limit of 20000 and the choice among equally short
+  routes are only tested.
+- The proofs end with the game's state. Reading the commands, passing them to the game, the
+  scorecard and all that's printed are only tested. The distances worked out for a sentence like
+  "falls 2 and rolls 8 right" are proved to add up to how far the ball went in each direction. Their
+  order and words are only tested.
 - They say nothing of a call that panics, or of how long a check takes.
 
 The tests make every move that can be made in the seven mazes, about 106,000 in all, and in the
