@@ -1,10 +1,7 @@
 # Notes
 
 ## Open questions
-- What if a maze's water would run through a gate that begins open? The ticket doesn't say, and
-  playing it as written would break rule 2. It's refused, with `the water isn't at rest`, as a ball
-  that would move is. So the first screen always has just the water that `water:` gives. The owner
-  may prefer that it settle before the first screen.
+None.
 
 ## Rules that must always hold
 1. No water appears or vanishes, and no chamber holds more than fits.
