@@ -343,6 +343,30 @@ test "--check goes with no other option" with scenarios {
   })
 }
 
+fn write_good_and_bad() {
+  write_file("good.txt", samples.left_ajar)
+  write_file("bad.txt", samples.left_ajar.replace("open: 3, 2", "open: 1"))
+}
+
+test "an option that's given twice is a mistake, even with the same value" with scenarios {
+  with_game(() => {
+    write_good_and_bad()
+    (arguments, option) = each(
+      ("--check bad.txt --check good.txt", "--check"),
+      ("--check=good.txt --check good.txt", "--check"),
+      ("--file bad.txt --file good.txt", "--file"),
+      ("--file good.txt --maze 1 --file good.txt", "--file"),
+      ("--maze 1 --maze 1", "--maze"),
+      ("-m 1 --maze 2", "--maze"),
+      ("--maze 1 -m2", "--maze"),
+      ("-m 1 -m 1", "--maze"),
+    )
+
+    expect complaint(run_command(arguments, input: "1\n"))
+      == "beachball: {option} was given twice (see --help)\n"
+  })
+}
+
 // A raw string can't hold a backtick, so this has apostrophes in their place.
 const two_mazes_played = `
   LET THE BEACH BALL UP
