@@ -153,9 +153,11 @@ A maze that fails gets `refused, ` and the first of these that applies:
 any is refused, nothing is played, and the refused lines go to standard error.
 
 The exit code is 1 if a maze is refused. It's 2, with just a message, if the file can't be read, has
-no maze or is badly written, if `--maze` is beyond its mazes, or if `--check` comes with `--file` or
-`--maze`. The message gives the line, and for a square the column. Something missing is reported at
-the maze's name.
+no maze or is badly written, if `--maze` is beyond its mazes, if an option is given twice (`-m` is
+`--maze`), or if `--check` comes with `--file` or `--maze`.
+
+The message for a badly written file gives the line, and for a square the column. Something missing
+is reported at the maze's name.
 
 The three mazes above take 0.01 s to check. The slowest check that was measured within the limits
 took **3.9 s** for one maze, [test/slowest.txt](test/slowest.txt), and **193 s** and 20 MB for a

@@ -22,7 +22,7 @@ fn style() -> draw.Style {
 }
 
 fn main() -> u8 {
-  options = cli.read<Options>("beachball") catch e { return cli.report(e) }
+  options = cli.read<Options>("beachball", reject_repeats: true) catch e { return cli.report(e) }
   if options.check is some(file) { return check_mazes(read_sketches(file.path()) else return 2) }
 
   first = options.maze else 1
