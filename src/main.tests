@@ -340,6 +340,15 @@ test "--check goes with no other option" with scenarios {
     other = each("--maze 1", "--file mazes.txt")
     expect complaint(run_with([samples.paddling_pool], "--check mazes.txt {other}"))
       .contains("--check can't go with --file or --maze")
+    expect complaint(run_command(each("--check mazes.txt --help", "-h --check=mazes.txt")))
+      .contains("--check can't go with --help")
+  })
+}
+
+test "--help lists the options" with scenarios {
+  with_game(() => {
+    help = transcript("", each("--help", "-h", "--file mazes.txt --help"))
+    expect help.starts_with("usage: beachball") and help.contains("--check PATH")
   })
 }
 
