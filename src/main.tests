@@ -376,6 +376,27 @@ test "an option that's given twice is a mistake, even with the same value" with 
   })
 }
 
+const option_choices = [
+  "",
+  "--check good.txt",
+  "--check=bad.txt",
+  "--check missing.txt",
+  "--file good.txt",
+  "bad.txt",
+  "-m 1",
+  "--help",
+]
+
+test "whatever comes with --check, it only exits with 0 if every file has passed" with scenarios {
+  with_game(() => {
+    write_good_and_bad()
+    arguments = "{each(option_choices)} --check good.txt {each(option_choices)}"
+    ran = run_command(arguments)
+    have_all_passed = ran.stdout.count("1 Left Ajar: par 4") == arguments.count(".txt")
+    expect (ran.exit_code == 0) == have_all_passed
+  })
+}
+
 // A raw string can't hold a backtick, so this has apostrophes in their place.
 const two_mazes_played = `
   LET THE BEACH BALL UP
