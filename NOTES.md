@@ -18,6 +18,7 @@ None.
 8. No file crashes the game or keeps it checking forever.
 9. Whenever a maze begins or begins again, just the gates on its `open:` line are open, the count is
    0, and there's no move to take back. With no such line, every gate begins closed.
+10. `--check` never exits with 0 unless every file that was named has been checked and has passed.
 
 ## Other rules
 - Water moves in whole buckets, so joined pools can end up to a bucket apart. A bucket stays put if

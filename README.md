@@ -154,7 +154,7 @@ any is refused, nothing is played, and the refused lines go to standard error.
 
 The exit code is 1 if a maze is refused. It's 2, with just a message, if the file can't be read, has
 no maze or is badly written, if `--maze` is beyond its mazes, if an option is given twice (`-m` is
-`--maze`), or if `--check` comes with `--file` or `--maze`.
+`--maze`), or if `--check` comes with `--file`, `--maze` or `--help`.
 
 The message for a badly written file gives the line, and for a square the column. Something missing
 is reported at the maze's name.

@@ -22,7 +22,7 @@ fn style() -> draw.Style {
 }
 
 fn main() -> u8 {
-  options = cli.read<Options>("beachball", reject_repeats: true) catch e { return cli.report(e) }
+  options = read_options() catch e { return cli.report(e) }
   if options.check is some(file) { return check_mazes(read_sketches(file.path()) else return 2) }
 
   first = options.maze else 1
@@ -34,6 +34,17 @@ fn main() -> u8 {
   sketches = read_sketches(file.path()) else return 2
   if not 1 <= first <= sketches.size { return report_no_such_maze() }
   play(accept_mazes(sketches) else return 1, first - 1)
+}
+
+fn read_options() -> Options {
+  cli.read<Options>("beachball", reject_repeats: true, prints_help: false) catch e {
+    // Help exits with 0, which would say that the file had passed.
+    if e.reason is :help and Env.args().any(word => word.starts_with("--check")) {
+      fail cli.invalid("beachball", "--check can't go with --help")
+    }
+
+    fail e
+  }
 }
 
 fn report_no_such_maze() -> u8 {
