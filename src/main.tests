@@ -619,6 +619,20 @@ test "a badly written open line is reported by its number" with scenarios {
   })
 }
 
+test "a stray capital or digit is reported at its square, and not as a skip" with scenarios {
+  with_game(() => {
+    misplaced = "a gate has to be between two chambers, with walls or slopes on its other sides"
+    (before, after, message) = each(
+      ("Ao", "AO", "line 9, column 3: this chamber already has another letter"),
+      ("#C    ", "#C   7", "line 6, column 6: {misplaced}"),
+      ("1E", "1F", "line 1: this maze has no chamber E, and letters can't be skipped"),
+    )
+
+    expect complaint(run_with([samples.left_ajar.replace(before, after)], "--check mazes.txt"))
+      == "beachball: mazes.txt: {message}\n"
+  })
+}
+
 test "a maze whose water would run at the start is refused, and isn't played" with scenarios {
   with_game(() => {
     leaky = samples.left_ajar.replace("open: 3, 2", "open: 1")
