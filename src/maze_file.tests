@@ -205,3 +205,33 @@ test "something missing is reported at the maze's name" {
   expect mistake_in("{pool}\n\n{pool.replace(before, after)}\n{each("", pool)}")
     == "line 12: this maze has {problem}"
 }
+
+// Renames a picture's marks so that they keep their order, and none of the series is skipped.
+fn without_skips(drawn: Str, series: Str) -> Text {
+  var renamed: Text = drawn
+  for index, mark in series.bytes.filter(each => drawn.has(each)) {
+    renamed = renamed.replace("{Char(mark)}", "{Char(series[index])}")
+  }
+
+  renamed
+}
+
+test "whichever square is changed, a skip is reported just when no square is wrong" {
+  drawn = pool.lines()[4..].join("\n").replace("B", each("B", "F")).replace("1", each("1", "5"))
+  mark = each("A", "D", "F", "Z", "1", "3", "5", "9", "o", "#", "*", " ")
+  for at, square in drawn.bytes {
+    if square == '\n' { continue }
+
+    slipped = "{drawn[..at]}{mark}{drawn[at + 1..]}"
+    lettered = without_skips(slipped, "ABCDEFGHIJKLMNOPQRSTUVWXYZ")
+    renamed = without_skips(lettered, "123456789")
+    mistake = mistake_in("name: Slip\n{slipped}")
+    other_mistake = mistake_in("name: Slip\n{renamed}")
+    if other_mistake.contains("column") {
+      expect mistake == other_mistake
+    } else {
+      expect mistake.ends_with("letters can't be skipped") == (slipped != lettered)
+      expect mistake.ends_with("can't be skipped") == (slipped != renamed)
+    }
+  }
+}
