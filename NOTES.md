@@ -49,7 +49,9 @@ None.
 - A line's trailing spaces don't count toward its 1,000 bytes.
 - A gate on an `open:` line is numbered as in a command, so `02` is gate 2.
 - Only one mistake in a file is reported. One about a whole chamber is reported at its letter, or at
-  its first square if it has none. A letter or a number that's skipped counts as something missing.
+  its first square if it has none. Of two different letters in one chamber, the later in the
+  alphabet is the wrong one. A skipped letter comes before a skipped number, and both come before a
+  missing ball or way out.
 - Mistakes come before refusals: the whole file is read, and `--maze` is compared with it, before
   any maze is checked.
 - `--check` prints each line as soon as it's known, and ends as the game does if it can't write.

@@ -157,7 +157,8 @@ no maze or is badly written, if `--maze` is beyond its mazes, if an option is gi
 `--maze`), or if `--check` comes with `--file`, `--maze` or `--help`.
 
 The message for a badly written file gives the line, and for a square the column. Something missing
-is reported at the maze's name.
+is reported at the maze's name. So is a skipped letter or number, but only if the picture has no
+mistake that's reported at a square, such as a stray capital or a chamber with no letter.
 
 The three mazes above take 0.01 s to check. The slowest check that was measured within the limits
 took **3.9 s** for one maze, [test/slowest.txt](test/slowest.txt), and **193 s** and 20 MB for a

@@ -227,7 +227,7 @@ test "whichever square is changed, a skip is reported just when no square is wro
     renamed = without_skips(lettered, "123456789")
     mistake = mistake_in("name: Slip\n{slipped}")
     other_mistake = mistake_in("name: Slip\n{renamed}")
-    if other_mistake.contains("column") {
+    if other_mistake.contains("column") or other_mistake.contains("row's width") {
       expect mistake == other_mistake
     } else {
       expect mistake.ends_with("letters can't be skipped") == (slipped != lettered)

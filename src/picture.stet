@@ -37,11 +37,17 @@ pub fn read_maze(text: Str, pumps: Str) -> Maze {
   }
 
   for spot in picture.series('1', '9') { maze.gates.push(read_gate(maze, spot)) }
+  _ = picture.ball()  // A second ball is a wrong square too.
+
+  // A stray letter or digit looks like a skip, so skips wait until no square is wrong.
+  picture.require_no_skip('A', maze.chambers.size)
+  picture.require_no_skip('1', maze.gates.size)
+
   for word in pumps.words() { maze.pumps.push(read_pump(word, areas.size)) }
   maze
 }
 
-pub fn find_ball(text: Str) -> Spot { Picture.of(text).only('o') }
+pub fn find_ball(text: Str) -> Spot { Picture.of(text).ball() else fail PictureError.missing('o') }
 
 fn Picture.of(text: Str) -> Picture {
   picture = Picture { rows: text.lines().map(line => "{line}") }
@@ -86,20 +92,22 @@ fn Picture.spots(self) -> List<Spot> {
   spots
 }
 
-fn Picture.only(self, mark: u8) -> Spot {
-  match @spots().filter(each => @square(each) == mark) {
-    [] => fail PictureError.missing(Char(mark))
-    [spot] => spot
-    [_, second, ..] => fail PictureError.at(second, :repeated)
+// Finds the marks from `first` to `last` that the picture has, in that order. None may be repeated.
+fn Picture.series(self, first: u8, last: u8) -> List<Spot> {
+  spots = @spots().filter(spot => first <= @square(spot) <= last).sorted_by(spot => @square(spot))
+  for at in 1..spots.size {
+    if @square(spots[at]) == @square(spots[at - 1]) { fail PictureError.at(spots[at], :repeated) }
   }
+
+  spots
 }
 
-// Finds the marks from `first` onward, of which none may be skipped or repeated.
-fn Picture.series(self, first: u8, last: u8) -> List<Spot> {
-  count = @spots().count(spot => first <= @square(spot) <= last)
-  var spots = List<Spot>()
-  for index in 0..count { spots.push(@only(first + u8(index))) }
-  spots
+fn Picture.ball(self) -> Spot? { @series('o', 'o').first() }
+
+fn Picture.require_no_skip(self, first: u8, count: Size) {
+  for mark in first..first + u8(count) {
+    if not @rows.any(row => row.bytes.has(mark)) { fail PictureError.missing(Char(mark)) }
+  }
 }
 
 // Returns the squares of each chamber, beginning with the one that names it.
