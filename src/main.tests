@@ -633,6 +633,14 @@ test "a stray capital or digit is reported at its square, and not as a skip" wit
   })
 }
 
+test "two files that each begin with a byte-order mark can be joined" with scenarios {
+  with_game(() => {
+    write_file("joined.txt", "\u{feff}{samples.left_ajar}\n".repeat(2))
+    report = "Left Ajar: par 4, 490 positions, 434 lost: open 1, close 2, close 3, pump C B"
+    expect run_command("--check joined.txt") == CommandResult { stdout: "1 {report}\n2 {report}\n" }
+  })
+}
+
 test "a maze whose water would run at the start is refused, and isn't played" with scenarios {
   with_game(() => {
     leaky = samples.left_ajar.replace("open: 3, 2", "open: 1")
