@@ -52,6 +52,33 @@ test "blank lines, trailing spaces and Windows line ends are ignored, but their 
   expect mistake_in(loose.replace("C  #", "C o#")).starts_with("line 18, column 7: ")
 }
 
+// A good file, in one of the ways that an editor might save it.
+data Saved { choice: u8, has_mark: Bool, has_blank_lines: Bool, has_windows_ends: Bool }
+
+fn Saved.contents(self) -> Text {
+  choices = [pool, samples.left_ajar, samples.chimney]
+  mark = if @has_mark { "\u{feff}" } else { "" }
+  blank = if @has_blank_lines { "  \n" } else { "" }
+  file = "{mark}{blank}{choices[Int(@choice) % choices.size]}\n{blank}"
+  if @has_windows_ends { file.replace("\n", "\r\n") } else { file }
+}
+
+type Batch = List<Saved> where 1 <= it.size <= 50
+
+test "good files that are joined have just the mazes that they had alone" (files: Batch) {
+  texts = files.map(file => file.contents())
+  expect mazes_in(texts.join("")) == texts.flat_map(text => mazes_in(text))
+}
+
+test "a byte-order mark is ignored at the start of any line, and isn't a column" {
+  var rows = pool.lines().map(row => "{row}")
+  rows[each(0..rows.size)].insert(0, "\u{feff}")
+  marked = rows.join("\n")
+  expect mazes_in(marked) == mazes_in(pool)
+  expect mistake_in(marked.replace("C  #", each("C ?#", "C o#", "C \u{feff}#")))
+    .starts_with("line 9, column 7: ")
+}
+
 test "a file has 1 to 50 mazes" {
   expect mistake_in(each("", "\n \r\n")) == "there's no maze in this file"
   expect mazes_in("{pool}\n".repeat(50)).size == 50
