@@ -19,6 +19,8 @@ None.
 9. Whenever a maze begins or begins again, just the gates on its `open:` line are open, the count is
    0, and there's no move to take back. With no such line, every gate begins closed.
 10. `--check` never exits with 0 unless every file that was named has been checked and has passed.
+11. Good files that each end with a line end can be joined, up to 50 mazes. Each maze then checks and
+    plays as it did alone, but for its place in the list.
 
 ## Other rules
 - Water moves in whole buckets, so joined pools can end up to a bucket apart. A bucket stays put if
@@ -41,12 +43,11 @@ None.
 - A gauge with no entries says `none`. One that's too long for 80 columns carries on below its first
   entry, and splits no entry. The sentences below the gauges aren't wrapped.
 - A maze with no tip has no line for it. With ten mazes or more, `mazes` lines up their numbers.
-- A maze file is UTF-8, and may begin with a byte-order mark. Spaces around a name, a tip or an
-  entry don't matter, and two mazes may have the same name. An empty `tip:`, `water:` or `pumps:`
-  line is a mistake.
+- Spaces around a name, a tip or an entry don't matter, and two mazes may have the same name. An
+  empty `tip:`, `water:` or `pumps:` line is a mistake.
 - A character in a name or a tip is one Unicode code point. Line separators and the marks that turn
   text around count as control characters.
-- A line's trailing spaces don't count toward its 1,000 bytes.
+- A line's trailing spaces don't count toward its 1,000 bytes, but a byte-order mark does.
 - A gate on an `open:` line is numbered as in a command, so `02` is gate 2.
 - Only one mistake in a file is reported. One about a whole chamber is reported at its letter, or at
   its first square if it has none. Of two different letters in one chamber, the later in the

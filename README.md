@@ -80,8 +80,9 @@ order and once at most, and come before the picture.
   order and once each, with commas between them. The others begin closed, as all do without this
   line. It costs no move, and `restart` or going to the maze again brings them back open.
 
-Blank lines, trailing spaces and Windows line ends are ignored. The file is UTF-8, and no line may
-be over 1,000 bytes.
+Blank lines, trailing spaces and Windows line ends are ignored. So is a byte-order mark at the start
+of any line, which isn't counted as a column. The file is UTF-8, and no line may be over 1,000 bytes.
+Good files that each end with a line end can be joined into one, of up to 50 mazes.
 
 ### The picture
 | Square | What it is |

@@ -15,24 +15,25 @@ pub fn for_each<E>(next_chunk: fn() -> List<u8>? fails E, handle: fn(Line) fails
   while next_chunk() is some(chunk) {
     for byte in chunk {
       if byte == '\n' {
-        handle(Line { number, bytes: trimmed(kept, number), is_too_long: false })
+        handle(Line { number, bytes: trimmed(kept), is_too_long: false })
         kept.clear()
         number += 1
       } else if kept.size < max_bytes {
         kept.push(byte)
       } else if not padding.has(byte) {
-        handle(Line { number, bytes: trimmed(kept, number).trim_partial_char(), is_too_long: true })
+        handle(Line { number, bytes: trimmed(kept).trim_partial_char(), is_too_long: true })
         return
       }
     }
   }
 
   if not kept.is_empty() {
-    handle(Line { number, bytes: trimmed(kept, number), is_too_long: false })
+    handle(Line { number, bytes: trimmed(kept), is_too_long: false })
   }
 }
 
-fn trimmed(bytes: [u8], number: Size) -> [u8] {
+// Any line may begin with a byte-order mark, since files can be joined.
+fn trimmed(bytes: [u8]) -> [u8] {
   line = bytes.trim_end_chars(padding)
-  if number == 1 { line.strip_prefix(byte_order_mark) else line } else { line }
+  line.strip_prefix(byte_order_mark) else line
 }
