@@ -550,6 +550,16 @@ test "a list of ten mazes or more is lined up" with scenarios {
   })
 }
 
+test "a par of 100 or more is lined up with the rest" with scenarios {
+  with_game(() => {
+    ran = run_with([samples.left_ajar, samples.teaspoon], "--file mazes.txt", "mazes")
+    expect ran.exit_code == 0 and ran.stderr == ""
+    expect ran.stdout.ends_with(
+      "\n> 1  Left Ajar          par   4\n  2  Teaspoon           par 109\n"
+    )
+  })
+}
+
 test "if any maze is refused, nothing is played" with scenarios {
   with_game(() => {
     mazes = [samples.paddling_pool, samples.chimney, samples.old_friend, samples.too_little]

@@ -160,6 +160,26 @@ pub const level_pools = `
   ##################
   `
 
+pub const teaspoon = `
+  name: Teaspoon
+  water: A 60
+  pumps: A to B, B to C, C to A
+  ###*################
+  #o# ################
+  #A#                #
+  # #                #
+  # #                #
+  #      #############
+  #\\ ################
+  ####################
+  #B#C               #
+  ###                #
+  ###                #
+  ###                #
+  ###                #
+  ####################
+  `
+
 pub fn mazes_in(file: [u8]) -> List<Sketch> {
   var rest: List<u8>? = copy file
   maze_file.read_mazes(() => rest.take())
