@@ -850,3 +850,20 @@ test "whatever was typed, a maze begins again with just its own listed gates ope
     expect player.answer("undo") == "There's no move to take back."
   }
 }
+
+test "in any list, pars line up on the right, as wide as the longest and never under two columns" {
+  // Each maze comes with the width that its par needs.
+  short = (level_from(samples.old_friend), 2)
+  choices = [short, (level.built_in()[6], 2), (level_from(samples.teaspoon), 3)]
+  listed = [choices[each(0..3)], short, choices[each(0..3)]]
+  width = max(listed[0].1, listed[2].1)
+  var player = Session(listed.map(choice => choice.0), 1)
+  for typed in ["1", "1", "cb"] { _ = player.answer(typed) }
+
+  rows = player.answer("mazes").lines()
+  for index, (shown, _) in listed {
+    score = if index == 1 { "   3 moves, right on par" } else { "" }
+    expect rows[index].ends_with(" {shown.par()}{score}")
+    expect rows[index].size == "> 2  Old Friend         par ".size + width + score.size
+  }
+}
