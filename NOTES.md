@@ -42,7 +42,9 @@ None.
 - The maze is in color only on a terminal that has color, and not if NO_COLOR has a value.
 - A gauge with no entries says `none`. One that's too long for 80 columns carries on below its first
   entry, and splits no entry. The sentences below the gauges aren't wrapped.
-- A maze with no tip has no line for it. With ten mazes or more, `mazes` lines up their numbers.
+- A maze with no tip has no line for it.
+- `mazes` lines up the numbers and the pars on the right. Pars are as wide as the longest in the
+  list, and never under two columns. Names are padded to 18 characters, however wide those look.
 - Spaces around a name, a tip or an entry don't matter, and two mazes may have the same name. An
   empty `tip:`, `water:` or `pumps:` line is a mistake.
 - A character in a name or a tip is one Unicode code point. Line separators and the marks that turn

@@ -111,13 +111,17 @@ fn Session.hint(self) -> Text {
 }
 
 fn Session.scorecard(self) -> Text {
-  digits = "{@levels.size}".size
+  number_width = "{@levels.size}".size
+  var par_width = 2
+  for level in @levels { par_width = max(par_width, "{level.par()}".size) }
+
   List
     .filled_by(@levels.size, index => {
       level = @levels[index]
       pointer = if index == @index { ">" } else { " " }
-      number = "{index + 1}".pad_start(digits)
-      entry = "{pointer} {number}  {level.name.pad_end(18)} par {"{level.par()}".pad_start(2)}"
+      number = "{index + 1}".pad_start(number_width)
+      par = "{level.par()}".pad_start(par_width)
+      entry = "{pointer} {number}  {level.name.pad_end(18)} par {par}"
       if @best[index] is some(count) {
         "{entry}   {story.tell_score(count, level.par())}"
       } else {
