@@ -651,6 +651,15 @@ test "two files that each begin with a byte-order mark can be joined" with scena
   })
 }
 
+test "a maze with a blank name is badly written" with scenarios {
+  with_game(() => {
+    nameless = samples.left_ajar.replace("Left Ajar", each("\u{200b}", "\u{a0}"))
+    arguments = "{each("--check", "--file")} mazes.txt"
+    expect complaint(run_with(["{samples.left_ajar}\n{nameless}"], arguments))
+      == "beachball: mazes.txt: line 16: a name can't be blank\n"
+  })
+}
+
 test "a maze whose water would run at the start is refused, and isn't played" with scenarios {
   with_game(() => {
     leaky = samples.left_ajar.replace("open: 3, 2", "open: 1")

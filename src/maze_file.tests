@@ -101,6 +101,25 @@ test "a name or a tip that could garble the screen is refused" {
   expect mistake_in(concat(["name: Caf", [0xe9]])) == "line 1: this isn't UTF-8 text"
 }
 
+// Unicode's white space, less the plain space and control characters, and then the five with no
+// width.
+const blanks = "\u{a0}\u{1680}\u{2000}\u{2001}\u{2002}\u{2003}\u{2004}\u{2005}\u{2006}\u{2007}"
+  + "\u{2008}\u{2009}\u{200a}\u{202f}\u{205f}\u{3000}\u{200b}\u{200c}\u{200d}\u{2060}\u{feff}"
+
+test "a name or a tip can't have only blank characters" {
+  blank = each(blanks.char_list())
+  text = each("{blank}", "{blank} \u{200b}{blank}")
+  expect mistake_with("Pool", text) == "line 1: a name can't be blank"
+  expect mistake_with("Mind: it's wet.", text) == "line 2: a tip can't be blank"
+}
+
+test "blank characters are kept beside any other, even one that can't be seen" {
+  blank = each(blanks.char_list())
+  text = "{blank}{each("x", "\u{ad}")}{blank}"
+  sketch = mazes_in(pool.replace("Pool", text).replace("Mind: it's wet.", text))[0]
+  expect sketch.name == text and sketch.tip == text
+}
+
 test "a line that's out of place is refused" {
   expect mistake_with("name: Pool", each("tip: Hi", "###", "Name: Pool"))
     == "line 1: a maze has to begin with a `name:` line"
