@@ -71,7 +71,8 @@ Only has no pumps. This is the first:
 A maze begins with its `name:`, of 1 to 18 characters. The other four lines are optional, in any
 order and once at most, and come before the picture.
 - `tip:` is shown below the maze. It has 1 to 78 characters. Neither it nor the name may have
-  control characters.
+  control characters, or be blank: nothing but Unicode white space, U+200B to U+200D, U+2060 and
+  U+FEFF. No other invisible characters are caught, so a name that's just a soft hyphen passes.
 - `water:` gives each chamber's buckets, once at most. A square holds one, so A above has room for
   20. A chamber that isn't listed is dry.
 - `pumps:` lists up to nine different pumps, with commas between them. Each runs one way, from one

@@ -136,6 +136,7 @@ fn read_text(line: Size, key: Str, text: Str, max_chars: Int) -> Text {
     refuse(line, "a {key} can't have control characters")
   }
 
+  if text.is_blank() { refuse(line, "a {key} can't be blank") }
   text
 }
 
