@@ -17,6 +17,12 @@ grep -q "You've solved every maze." played
 sed -n '/name: Left Ajar/,/^$/p' "$project/README.md" | cut -c 5- > ajar.txt
 "$PROGRAM" --check ajar.txt | grep -q 'open 1, close 2, close 3, pump C B'
 
+# Fifty copies of it, each with a byte-order mark, can be joined and then won in par.
+for _ in $(seq 50); do printf '\357\273\277'; cat ajar.txt; done > joined.txt
+"$PROGRAM" --check joined.txt | sed 's/.*lost: //; s/$/,next/' | tr ',' '\n' |
+  "$PROGRAM" --file joined.txt > played
+test "$(grep -c 'free in 4 moves, right on par!' played)" = 50
+
 # Runs the game, and fails unless it soon ends with the exit code that's given first.
 ends_with() {
   expected=$1
