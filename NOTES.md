@@ -19,8 +19,8 @@ None.
 9. Whenever a maze begins or begins again, just the gates on its `open:` line are open, the count is
    0, and there's no move to take back. With no such line, every gate begins closed.
 10. `--check` never exits with 0 unless every file that was named has been checked and has passed.
-11. Good files that each end with a line end can be joined, up to 50 mazes. Each maze then checks and
-    plays as it did alone, but for its place in the list.
+11. Good files that each end with a line end can be joined, up to 50 mazes. Each maze then checks
+    and plays as it did alone, but for its place in the list.
 
 ## Other rules
 - Water moves in whole buckets, so joined pools can end up to a bucket apart. A bucket stays put if

@@ -82,8 +82,8 @@ order and once at most, and come before the picture.
   line. It costs no move, and `restart` or going to the maze again brings them back open.
 
 Blank lines, trailing spaces and Windows line ends are ignored. So is a byte-order mark at the start
-of any line, which isn't counted as a column. The file is UTF-8, and no line may be over 1,000 bytes.
-Good files that each end with a line end can be joined into one, of up to 50 mazes.
+of any line, which isn't counted as a column. The file is UTF-8, and no line may be over 1,000
+bytes. Good files that each end with a line end can be joined into one, of up to 50 mazes.
 
 ### The picture
 | Square | What it is |
@@ -162,10 +162,10 @@ The message for a badly written file gives the line, and for a square the column
 is reported at the maze's name. So is a skipped letter or number, but only if the picture has no
 mistake that's reported at a square, such as a stray capital or a chamber with no letter.
 
-The three mazes above take 0.01 s to check. The slowest check that was measured within the limits
-took **3.9 s** for one maze, [test/slowest.txt](test/slowest.txt), and **193 s** and 20 MB for a
-file of 50 of them (slow/fifty.sh), on one core of a Xeon server. That maze was the worst of some
-4,000 in a search for slow ones, so a slower one may exist. `--file` makes the same check first.
+The three mazes above take 0.01 s to check. The worst of some 4,000 mazes in a search for slow ones,
+[test/slowest.txt](test/slowest.txt), took **3.9 s**, and a file of 50 of them (slow/fifty.sh) took
+**193 s** and 20 MB, on one core of a Xeon server. REVIEWS.md has a maze that was built to be slow,
+and takes up to twice as long. A slower one may exist. `--file` makes the same check first.
 
 ## What's proved, checked and tested
 Proved, for any maze and any moves:
@@ -208,10 +208,10 @@ Where the proofs stop:
   answers into a refusal.
 - The counts of positions and lost ones, the limit of 20000 and the choice among equally short
   routes are only tested.
-- The proofs end with the game's state. Reading the commands, passing them to the game, the
-  scorecard and all that's printed are only tested. The distances worked out for a sentence like
-  "falls 2 and rolls 8 right" are proved to add up to how far the ball went in each direction. Their
-  order and words are only tested.
+- The proofs end with the game's state. Reading the options and the commands, passing them to the
+  game, the scorecard, the exit code and all that's printed are only tested. The distances worked
+  out for a sentence like "falls 2 and rolls 8 right" are proved to add up to how far the ball went
+  in each direction. Their order and words are only tested.
 - They say nothing of a call that panics, or of how long a check takes.
 
 The tests make every move that can be made in the seven mazes, about 106,000 in all, and in the
@@ -219,6 +219,9 @@ three in mazes/ and 125 that are drawn at random, with ways out on every edge, a
 that begin open. None panics, the water always agrees with a slow model whose pumps have no limit,
 and the arrows and the sentence about the ball agree with its path. Whatever stops the ball or
 breaks a tie is named in `rules`. The counts and the choice of route are compared with slow models
-too. Files with random slips in them are either turned down or can be won in par. test/play.sh plays
-each of the seven through the built program, and test/files.sh gives it the three, the slowest maze,
-and files that never end.
+too. Files with random slips in them are either turned down or can be won in par. Good files that
+are joined at random keep their mazes. Whichever square of a small picture is changed, a skip is
+reported only if no square is wrong. With each kind of argument before and after it, `--check` exits
+with 0 only if every file that's named has passed. test/play.sh plays each of the seven through the
+built program, and test/files.sh gives it the three, 50 joined files, test/slowest.txt, and files
+that never end.
