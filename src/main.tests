@@ -45,6 +45,29 @@ test "a move is followed by the whole maze, the count and what happened" with sc
   })
 }
 
+const shallow_end_played: Str = embed "transcripts/shallow-end.txt"
+const flume_played: Str = embed "transcripts/flume.txt"
+const deep_end_played: Str = embed "transcripts/deep-end.txt"
+
+test "the first maze is won in par, after refused moves and a dead end" with scenarios {
+  with_game(() => {
+    typed = "swim,9,bc,close 1,undo,cb,cb,hint,undo,open 1,1,PUMP c to b,1,mazes,"
+    expect transcript(typed) == shallow_end_played
+  })
+}
+
+test "the fifth maze is played until the ball stops in a gate" with scenarios {
+  with_game(() => {
+    expect transcript("ad,ad,1,2,3,3,", "--maze 5") == flume_played
+  })
+}
+
+test "the last maze has none after it, and help and rules are shown in full" with scenarios {
+  with_game(() => {
+    expect transcript("2,bc,bc,next,maze 8,help,rules,quit,1,", "-m 7") == deep_end_played
+  })
+}
+
 test "a ball that rolls one way and then the other is said to" with scenarios {
   with_game(() => {
     expect last_line("maze 5,ad,1")
@@ -149,8 +172,8 @@ test "help names every command" {
 test "the command line can choose the first maze" with scenarios {
   with_game(() => {
     expect transcript("", "--maze 3").contains("Maze 3 of 7: Turn of the Tide")
-    expect run_command("--maze 0").exit_code == 2
-    expect run_command("--maze 8").exit_code == 2
+    expect complaint(run_command("--maze {each(0, 8)}"))
+      == "beachball: --maze: has to be the number of a maze (see --help)\n"
   })
 }
 
@@ -640,6 +663,29 @@ test "a stray capital or digit is reported at its square, and not as a skip" wit
 
     expect complaint(run_with([samples.left_ajar.replace(before, after)], "--check mazes.txt"))
       == "beachball: mazes.txt: {message}\n"
+  })
+}
+
+test "a second ball is reported before a skipped letter" with scenarios {
+  with_game(() => {
+    expect complaint(run_with([samples.left_ajar.replace("1E ", "1Fo")], "--check mazes.txt"))
+      .ends_with("line 11, column 9: this is already in the picture, and can only be there once\n")
+  })
+}
+
+test "a skipped number is reported before a missing ball or way out" with scenarios {
+  with_game(() => {
+    bare = samples.left_ajar.replace("E 3", "E 4").replace("Ao", "A ").replace("*", "#")
+    expect complaint(run_with([bare], "--check mazes.txt"))
+      == "beachball: mazes.txt: line 1: this maze has no gate 3, and numbers can't be skipped\n"
+  })
+}
+
+test "too much water is reported before a wrong pump or gate on an earlier line" with scenarios {
+  with_game(() => {
+    slips = ajar_as("Three Slips", ["open: 4", "pumps: C to F", "water: A 10"])
+    expect complaint(run_with([slips], "--check mazes.txt"))
+      == "beachball: mazes.txt: line 4: too much water for A, which holds 9 buckets\n"
   })
 }
 

@@ -281,3 +281,44 @@ test "whichever square is changed, a skip is reported just when no square is wro
     }
   }
 }
+
+const riddled = `
+  name: Riddled
+  open: 3
+  pumps: A to H
+  water: A 2
+  ##########/#
+  #A1B4C4D#9##
+  ############
+  #oE#oF#Z  ##
+  ####### # ##
+  #A#XY# #####
+  #############
+  `
+
+test "of several mistakes in a maze, each is reported once those before it are mended" {
+  var file: Text = riddled
+  for (mistake, wrong, mended) in [
+    ("line 11: this row's width is 13", "#".repeat(13), "#".repeat(12)),
+    ("line 5, column 11: a square on the edge", "/", "#"),
+    ("line 10, column 2: this is already in the picture", "#A#", "###"),
+    ("line 10, column 5: this chamber already has another letter", "XY", "##"),
+    ("line 8, column 8: a ridge divides", "# # #", "#   #"),
+    ("line 10, column 7: this chamber has no letter", "# #", "###"),
+    ("line 6, column 7: this is already in the picture", "C4D", "C#D"),
+    ("line 6, column 10: a gate has to be between", "9", "#"),
+    ("line 8, column 5: this is already in the picture", "oE#oF", " E# F"),
+    ("line 1: this maze has no chamber G, and letters", "Z", "G"),
+    ("line 1: this maze has no gate 2, and numbers", "B4C", "B2C"),
+    ("line 1: this maze has no ball", " E", "oE"),
+    ("line 1: this maze has no way out", "#A1", "*A1"),
+    ("line 4: too much water for A", "A 2", "A 1"),
+    ("line 3: this maze has no chamber H", "to H", "to G"),
+    ("line 2: this maze has no gate 3", "open: 3", "open: 2"),
+  ] {
+    expect mistake_in(file).starts_with(mistake)
+    file = file.replace(wrong, mended)
+  }
+
+  expect mistake_in(file) == "no mistake"
+}
