@@ -51,7 +51,7 @@ fn tell_flaw(flaw: Flaw) -> Text {
     :no_escape => "no way out"
     :escapes_without_going(:up, route) => "out without a rise: {spell_route(route)}"
     :escapes_without_going(:down, route) => "out without a fall: {spell_route(route)}"
-    :water_does_not_fit | :wrong_par(_) => panic("a sketch's water fits, and it has no par yet")
+    :water_does_not_fit => panic("a sketch's water fits")
   }
 }
 

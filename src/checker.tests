@@ -3,7 +3,7 @@ import ./samples
 import ./session { Session }
 
 fn verdict_on(file: Str) -> Text {
-  sketch = samples.mazes_in(file)[0]
+  sketch = maze_file.mazes_in(file)[0]
   judge(sketch).line(0, sketch.name)
 }
 
@@ -42,7 +42,7 @@ test "a way out with no rise is reported before one with no fall, even if it's l
 }
 
 test "the three mazes that come with the game pass, with a par of 7 or more" {
-  sketches = samples.mazes_in(samples.shipped)
+  sketches = maze_file.mazes_in(samples.shipped)
   expect sketches.size == 3
   expect judge(sketches[each(0..3)]) is :passed(solved, _) and solved.par >= 7
 }
@@ -84,7 +84,7 @@ test "a file with a few slips in it is turned down, or else can be won in par" (
     if slip.is_insertion { file.insert(at, mark) } else { file[at] = mark }
   }
 
-  sketches = samples.mazes_in(file) catch mistake {
+  sketches = maze_file.mazes_in(file) catch mistake {
     expect mistake.message().starts_with("line ")
     return
   }
@@ -101,7 +101,7 @@ test "whichever square of a maze is changed, it's turned down, or else can be wo
   for at in 0..samples.paddling_pool.size {
     var file = copy samples.paddling_pool.bytes
     file[at] = mark
-    sketch = samples.mazes_in(file)[0] catch _ { continue }
+    sketch = maze_file.mazes_in(file)[0] catch _ { continue }
     :passed(solved, _) = judge(sketch) else continue
     expect_playable(sketch, solved)
     passes += 1
@@ -129,7 +129,7 @@ const widest = `
   `
 
 test "the widest maze, with every letter and nine pumps, fits in 80 columns" {
-  sketch = samples.mazes_in(widest)[0]
+  sketch = maze_file.mazes_in(widest)[0]
   :passed(solved, _) = judge(sketch) else panic("it's Paddling Pool with more chambers")
   expect_playable(sketch, solved)
 }

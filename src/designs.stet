@@ -1,152 +1,45 @@
-// The mazes, easiest first. picture.stet has the key to the pictures.
-import ./puzzle { Design }
+// The seven mazes that are built in. Each is an ordinary maze file in designs/, which is read when
+// the program is built.
+import ./maze_file { Sketch }
+import ./puzzle { Puzzle }
 
+// Easiest first. The pars are listed so that the game can show them without solving every maze.
 pub const all: List<Design> = [
-  Design {
-    name: "The Shallow End",
-    tip: "Try `open 1`, and watch the ball. Then find it enough water to float out.",
-    picture: `
-      #############*#
-      #C        ##/B#
-      #         #/  #
-      ##########/   #
-      #Ao  #####    #
-      #\\  #####    #
-      ###      1    #
-      ###\\\\\\\    #
-      ##########    #
-      ##########    #
-      ###############
-      `,
-    water: [12, 0, 18],
-    pumps: "CB",
-    par: 3,
-  },
-  Design {
-    name: "The U-Bend",
-    tip: "A floating ball ignores the floor. It only rolls once it's aground.",
-    picture: `
-      ##############*#
-      #Ao   #D   ##/C#
-      #     #    #/  #
-      #\   /#    3   #
-      ##\ /#######\ /#
-      ###1#########2##
-      ###  ######// ##
-      ###\   B      ##
-      ####\\\\\\\   ##
-      ################
-      `,
-    water: [14, 0, 7, 0],
-    pumps: "BC BD",
-    par: 6,
-  },
-  Design {
-    name: "Turn of the Tide",
-    tip: "The ball doesn't come down the way it went up.",
-    picture: `
-      ###################*#
-      #Ao ######B       #C#
-      #   ###/ #        # #
-      #\   //  #        # #
-      ##\      #        # #
-      ###\\    ########## #
-      #######\  ######### #
-      ########\  ######## #
-      #########\  ####### #
-      ##########\  ////// #
-      ###########\  1     #
-      ############\\#######
-      #####################
-      `,
-    water: [32, 0, 0],
-    pumps: "AB BA BC",
-    par: 7,
-  },
-  Design {
-    name: "The Lock Stairs",
-    tip: "Shut each gate behind you, and the same water can lift the ball twice.",
-    picture: `
-      ###################*#
-      #E     ###########/D#
-      #      ##########/  #
-      ###########//////   #
-      #Ao ######/  C  3   #
-      #   ######      #\  #
-      #\  ###////     #####
-      ##\  #/   2     #####
-      ###\  1   ###########
-      ####\\\  B###########
-      #######   ###########
-      #####################
-      `,
-    water: [12, 0, 0, 11, 12],
-    pumps: "BC EC",
-    par: 7,
-  },
-  Design {
-    name: "The Flume",
-    tip: "Put the water away before you drop the ball, and fetch it when you need it.",
-    picture: `
-      ##*###################
-      ##E\####/Ao \#####  D#
-      ##  \###     #####   #
-      ##   \##     #####   #
-      ##\  /##\   /#####   #
-      ###\ ####\ /######\ /#
-      ####4#####1########2##
-      #### \\###  ////// B##
-      ####   \##\         ##
-      ####C   \##\\      /##
-      #####     3       /###
-      #####   //////////####
-      ######################
-      `,
-    water: [17, 0, 0, 0, 8],
-    pumps: "AD CE",
-    par: 8,
-  },
-  Design {
-    name: "Half Measures",
-    tip: "Too much water carries the ball past the drain. Measure some out.",
-    picture: `
-      ###################*#
-      ########/A#B    ##/D#
-      #######/  #     #/  #
-      ######/   #     #   #
-      #o###/    #     3   #
-      # ##/     #######\ /#
-      #         ######## ##
-      #\\\#\ /########## ##
-      ######1#########// ##
-      #####\ C      2    ##
-      ######\\\\\\\\\\#####
-      #####################
-      `,
-    water: [27, 0, 0, 0],
-    pumps: "AD BA",
-    par: 10,
-  },
-  Design {
-    name: "The Deep End",
-    tip: "Down, up, down and up again, with hardly a bucket to spare.",
-    picture: `
-      #####################*#
-      ###########/C#######/E#
-      ##########/  ######/  #
-      ########//   ######\ /#
-      #Ao ####      ###### ##
-      #   ####2##\   #####4##
-      #   #### ###\   ###/ ##
-      #\  ###/ ####\  ##/  ##
-      ##\ ##/ B#####\ 3  D ##
-      ###1#/   ######\\\\\ ##
-      ###    ############# ##
-      ###\\##################
-      #######################
-      `,
-    water: [12, 11, 0, 0, 0],
-    pumps: "BC DE",
-    par: 13,
-  },
+  Design("shallow-end.txt", par: 3),
+  Design("u-bend.txt", par: 6),
+  Design("turn-of-the-tide.txt", par: 7),
+  Design("lock-stairs.txt", par: 7),
+  Design("flume.txt", par: 8),
+  Design("half-measures.txt", par: 10),
+  Design("deep-end.txt", par: 13),
 ]
+
+pub const files: [(Str, Str)] = embed "designs/"
+
+pub data Design { sketch: Sketch, par: Int } where not sketch.is_open.has(true)
+
+pub data WrongPar { fewest_moves: Int }
+
+pub fn file_named(name: Str) -> Str {
+  (_, text) = files.first_where(file => file.0 == name) else panic("designs/ has no {name}")
+  text
+}
+
+fn Design.new(file_name: Str, par: Int) -> Design {
+  Design { sketch: maze_file.mazes_in(file_named(file_name))[0], par }
+}
+
+pub fn Design.check(self) -> Puzzle {
+  // The par that's checked is the one in the list of mazes.
+  claim if succeeds { result.par == @par and result.start.water == @sketch.water }
+
+  // All the gates begin closed.
+  claim if succeeds {
+    result.start.is_open.size == result.maze.gates.size and not result.start.is_open.has(true)
+  }
+
+  start = puzzle.starting_state(@sketch.maze, @sketch.ball, @sketch.water, @sketch.is_open)
+  solved = puzzle.solve(@sketch.maze, start)
+  if solved.par != @par { fail WrongPar { fewest_moves: solved.par } }
+  solved
+}

@@ -2,24 +2,30 @@ import ./ball { State }
 import ./draw
 import ./maze { Maze, Pump, Spot }
 import ./pages
-import ./picture
-import ./puzzle { Puzzle }
+import ./samples
 import ./tour
 import ./water
 
 test "every maze passes the check" {
   set_time_limit(120s)
   design = all[each(0..all.size)]
-  expect Puzzle(design).par == design.par
+  expect design.check().par == design.par
+}
+
+test "a maze fails the check if its listed par is too low or too high" {
+  expect Design { ..all[0], par: each(2, 4) }.check() fails WrongPar { fewest_moves: 3 }
 }
 
 // The proofs take a maze's squares, gates and levels as given. These tests tie them to its picture.
 test "each maze is drawn with the walls, slopes, gates and ball of its picture" {
-  design = all[each(0..all.size)]
-  opened = Puzzle(design)
+  (_, file) = files[each(0..files.size)]
+  design = all.first_where(listed => file.starts_with("name: {listed.sketch.name}\n"))
+    else panic("every file is listed")
+  opened = design.check()
   drawn = draw.draw(opened.maze, opened.start, [opened.start.ball])
-  expect drawn.size == design.picture.lines().size
-  for row, line in design.picture.lines() {
+  rows = samples.picture_of(file).lines()
+  expect drawn.size == rows.size
+  for row, line in rows {
     shown = drawn[row].char_list()
     expect shown.size == 3 * line.size
     for column, mark in line.char_list() {
@@ -36,7 +42,7 @@ test "each maze is drawn with the walls, slopes, gates and ball of its picture" 
 
 test "a square is under water just when its row and those below it are full" {
   design = all[each(0..all.size)]
-  walls = picture.read_maze(design.picture, design.pumps)
+  walls = design.sketch.maze
   for row, tiles in walls.tiles {
     for column, tile in tiles {
       :room(chamber) = tile else continue
@@ -54,7 +60,7 @@ test "a square is under water just when its row and those below it are full" {
 
 test "two chambers touch only at a gate, which joins just those two" {
   design = all[each(0..all.size)]
-  walls = picture.read_maze(design.picture, design.pumps)
+  walls = design.sketch.maze
   for row, tiles in walls.tiles {
     for column, tile in tiles {
       spot = Spot { row, column }
@@ -170,7 +176,7 @@ test "water settles as the model says, in every maze" (
   choice: u8,
 ) {
   design = all[Int(choice) % all.size]
-  walls = picture.read_maze(design.picture, design.pumps)
+  walls = design.sketch.maze
   is_open = gates[..walls.gates.size]
   start = List.filled_by(
     walls.chambers.size,

@@ -4,14 +4,13 @@ import random { Rng }
 import ./maze { chamber_name }
 import ./maze_file { Sketch }
 import ./puzzle
-import ./samples
 
 // The maze is well written, its water is at rest, and so is its ball, under water. Each bit of
 // `open_bits` opens a gate.
 pub fn doodle(seed: Int, open_bits: Int) -> Sketch {
   var rng = random.new(seed)
   loop {
-    sketch = samples.mazes_in(scribble(edit rng))[0] catch _ { continue }
+    sketch = maze_file.mazes_in(scribble(edit rng))[0] catch _ { continue }
     water = sketch.maze.chambers.map(chamber => {
       if rng.chance(0.3) { chamber.capacity() } else { rng.below(chamber.capacity() + 1) }
     })

@@ -3,7 +3,7 @@ import ./maze { Pump }
 
 const flood: Action = :pump(Pump { from: 2, to: 1 })
 
-fn first_game() -> Game { Game(Puzzle(designs.all[0])) }
+fn first_game() -> Game { Game(designs.all[0].check()) }
 
 test "moves are counted, and refused ones aren't" {
   var game = first_game()
@@ -34,7 +34,7 @@ test "the way out is found from wherever the game has got to" {
 }
 
 test "each maze's way out frees the ball in par, after both a rise and a fall" {
-  var game = Game(Puzzle(designs.all[each(0..designs.all.size)]))
+  var game = Game(designs.all[each(0..designs.all.size)].check())
   var has_risen = false, has_fallen = false
   for action in game.way_out() else panic("every maze has a way out") {
     row = game.state.ball.row

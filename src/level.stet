@@ -23,8 +23,8 @@ pub fn Level.new(take name: Text, take tip: Text?, take puzzle: Puzzle) -> Level
 
 pub fn built_in() -> List<Level> {
   List.filled_by(designs.all.size, index => {
-    design = designs.all[index]
-    Level { name: design.name, tip: design.tip, source: :built_in(index) }
+    sketch = designs.all[index].sketch
+    Level { name: sketch.name, tip: sketch.tip, source: :built_in(index) }
   })
 }
 
@@ -42,7 +42,7 @@ pub fn Level.open(self) -> Puzzle {
   claim @begins_with(result.start.is_open)
 
   match @source {
-    :built_in(index) => Puzzle(designs.all[index]) catch e { panic("{@name} fails its check: {e}") }
+    :built_in(index) => designs.all[index].check() catch e { panic("{@name} fails its check: {e}") }
     :checked(puzzle) => puzzle
   }
 }

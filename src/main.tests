@@ -242,7 +242,7 @@ test "whatever is typed, the screen shows one ball and all of the water" (
     _ = player.answer(typed.line)
     screen = player.answer("look")
     expect screen.count("(o)") == 1
-    expect water_shown(screen) == designs.all[index].water.sum()
+    expect water_shown(screen) == designs.all[index].sketch.water.sum()
   }
 }
 
@@ -882,7 +882,7 @@ test "undo, restart and going to the maze again each bring a gate back open" wit
 }
 
 fn level_from(file: Str) -> Level {
-  sketch = samples.mazes_in(file)[0]
+  sketch = maze_file.mazes_in(file)[0]
   :passed(solved, _) = checker.judge(sketch) else panic("{sketch.name} passes its check")
   Level(sketch.name, sketch.tip, solved)
 }

@@ -64,6 +64,12 @@ pub fn read_mazes<E>(next_chunk: fn() -> List<u8>? fails E) -> List<Sketch> {
   reading.sketches + [last.finish()]
 }
 
+// Reads a file that's already in memory.
+pub fn mazes_in(file: [u8]) -> List<Sketch> {
+  var rest: List<u8>? = copy file
+  read_mazes(() => rest.take())
+}
+
 fn refuse(line: Size, problem: Str) -> never { fail Mistake.in_line(line, problem) }
 
 fn Reading.add(edit self, line: Line) {

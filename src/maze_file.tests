@@ -1,4 +1,4 @@
-import ./samples { mazes_in }
+import ./samples
 
 const pool = `
   name: Pool

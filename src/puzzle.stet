@@ -2,18 +2,8 @@
 import ./ball { Direction, State }
 import ./maze { Maze, Spot }
 import ./moves { Action }
-import ./picture
 import ./search
 import ./water
-
-pub data Design {
-  name: Str,
-  tip: Str,
-  picture: Str,
-  water: List<Int>,  // the buckets in A, B, C and so on
-  pumps: Str,
-  par: Int,
-}
 
 pub type Flaw =
   | water_does_not_fit
@@ -21,7 +11,6 @@ pub type Flaw =
   | ball_not_trapped
   | water_not_settled
   | no_escape
-  | wrong_par(fewest_moves: Int)
   | escapes_without_going(Direction, route: List<Action>)
 
 pub type Puzzle {
@@ -42,25 +31,6 @@ pub type Puzzle {
   // Every way out takes both a rise and a fall.
   claim search.is_trapped(@maze, @start, Direction.up)
   claim search.is_trapped(@maze, @start, Direction.down)
-
-pub fn Puzzle.new(design: Design) -> Puzzle {
-  // The par that's checked is the one in the list of mazes.
-  claim if succeeds {
-    result.par == design.par and result.start.water == design.water
-  }
-
-  // All the gates begin closed.
-  claim if succeeds {
-    result.start.is_open.size == result.maze.gates.size and not result.start.is_open.has(true)
-  }
-
-  maze = picture.read_maze(design.picture, design.pumps)
-  all_closed = List.filled(maze.gates.size, false)
-  start = starting_state(maze, picture.find_ball(design.picture), design.water, all_closed)
-  puzzle = solve(maze, start)
-  if puzzle.par != design.par { fail Flaw.wrong_par(puzzle.par) }
-  puzzle
-}
 
 pub spec fn is_fair_start(maze: Maze, start: State) -> Bool {
   moves.is_sound(maze, start)

@@ -1,5 +1,4 @@
 // Mazes that several tests use, each as it would be written in a file.
-import ./maze_file { Sketch }
 
 pub const shipped: [u8] = embed "../mazes/three-more.txt"
 
@@ -180,7 +179,5 @@ pub const teaspoon = `
   ####################
   `
 
-pub fn mazes_in(file: [u8]) -> List<Sketch> {
-  var rest: List<u8>? = copy file
-  maze_file.read_mazes(() => rest.take())
-}
+// The picture in a file of one maze. Every other line has a colon.
+pub fn picture_of(file: Str) -> Text { file.lines().filter(line => not line.has(':')).join("\n") }

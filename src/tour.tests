@@ -3,8 +3,9 @@ import ./ball { State }
 import ./designs
 import ./doodles
 import ./maze { Maze }
+import ./maze_file
 import ./moves { Action, Move }
-import ./puzzle { Puzzle }
+import ./puzzle
 import ./samples
 
 pub data Turn { maze: read Maze, before: read State, action: Action, move: read Move }
@@ -21,13 +22,13 @@ pub fn for_every_turn(check: fn(Turn)) {
   closed_count = designs.all.size + shipped_count + closed_doodle_count
   index = each(0..closed_count + open_doodle_count)
   if index < designs.all.size {
-    opened = Puzzle(designs.all[index])
+    opened = designs.all[index].check()
     expect visit(opened.maze, opened.start, check) >= opened.par
     return
   }
 
   open_bits = if index < closed_count { 0 } else { 1 + index % 15 }
-  sketch = samples.mazes_in(samples.shipped).get(index - designs.all.size)
+  sketch = maze_file.mazes_in(samples.shipped).get(index - designs.all.size)
     else doodles.doodle(index, open_bits)
   start = puzzle.starting_state(sketch.maze, sketch.ball, sketch.water, sketch.is_open)
   expect visit(sketch.maze, start, check) > 1
