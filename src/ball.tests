@@ -3,7 +3,7 @@ import ./picture
 // Spells the ball's path with ^, v, < and >.
 fn route(text: Str, buckets: [Int], is_open: [Bool] = []) -> Text {
   state = State { ball: picture.find_ball(text), water: buckets, is_open }
-  path = trace_path(picture.read_maze(text, ""), state)
+  path = trace_path(picture.read_maze(text), state)
   var arrows = ""
   for at in 1..path.size {
     arrows.add(match (path[at].row - path[at - 1].row, path[at].column - path[at - 1].column) {

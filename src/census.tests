@@ -1,5 +1,6 @@
 import ./picture
 import ./puzzle
+import ./samples
 import ./search
 
 const paddling_pool = `
@@ -27,7 +28,7 @@ const dip = `
   `
 
 test "counts the start, the wins and the lost positions, up to the limit and no further" {
-  walls = picture.read_maze(paddling_pool, "CB")
+  walls = samples.sketch_of(paddling_pool, "C to B").maze
   start = puzzle.starting_state(walls, picture.find_ball(paddling_pool), [8, 0, 12], [false])
   expect Census.of(walls, start, each(9, 10)) == Census { positions: 9, lost: 5 }
   expect Census.of(walls, start, each(0..9)) is none
@@ -50,7 +51,8 @@ fn model_positions(walls: Maze, start: State) -> List<State> {
 }
 
 test "the positions are those of a slow model, and a lost one is one that has no hint" {
-  walls = picture.read_maze(dip, each("", "DB", "DB BD AC", "DA BC", "BD DC"))
+  pumps = each("", "D to B", "D to B, B to D, A to C", "D to A, B to C", "B to D, D to C")
+  walls = samples.sketch_of(dip, pumps).maze
   buckets = [2, each(0, 3, 7), each(0, 1), each(0, 3, 6)]
   start = puzzle.starting_state(walls, picture.find_ball(dip), buckets, [false, false])
   states = model_positions(walls, start)

@@ -1,5 +1,5 @@
 import ./moves
-import ./picture
+import ./samples
 import ./tour
 
 const pool = `
@@ -12,10 +12,10 @@ const pool = `
   ########
   `
 
-fn walls() -> Maze { picture.read_maze(pool, "CB BA") }
+fn walls() -> Maze { samples.sketch_of(pool, "C to B, B to A").maze }
 
 fn start() -> State {
-  State { ball: picture.find_ball(pool), water: [5, 0, 1], is_open: [false, false] }
+  State { ball: samples.sketch_of(pool).ball, water: [5, 0, 1], is_open: [false, false] }
 }
 
 test "draws full rows, partly filled rows, closed gates and the ball" {
@@ -49,7 +49,7 @@ test "the gauges give each chamber, gate and pump" {
 }
 
 test "a gauge with no entries says none" {
-  bare = picture.read_maze("##*#\n#Ao#\n####", "")
+  bare = samples.sketch_of("##*#\n#Ao#\n####").maze
   expect gauges(bare, State { ..start(), water: [2], is_open: [] })
     == ["Water  A 2/2", "Gates  none", "Pumps  none"]
 }

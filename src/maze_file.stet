@@ -225,7 +225,7 @@ fn Draft.add_row(edit self, line: Size, row: Str) {
 fn Draft.finish(self) -> Sketch {
   if @rows.is_empty() { refuse(@name.line, "this maze has no picture") }
   text = @rows.map(row => row.value).join("\n")
-  var maze = picture.read_maze(text, "") catch e { fail @locate(e) }
+  var maze = picture.read_maze(text) catch e { fail @locate(e) }
   ball = picture.find_ball(text) catch e { fail @locate(e) }
   if not maze.tiles.any(row => row.has(:exit)) {
     refuse(@name.line, "this maze has no way out (*)")
@@ -282,6 +282,5 @@ fn Draft.locate(self, error: PictureError) -> Mistake {
       '1'..='9' => "this maze has no gate {mark}, and numbers can't be skipped"
       else => "this maze has no chamber {mark}, and letters can't be skipped"
     })
-    :bad_pump(_) => panic("the picture was read with no pumps")
   }
 }

@@ -29,7 +29,10 @@ test "reads a maze's name, tip, water, pumps and picture" {
     Sketch {
       name: "Pool",
       tip: "Mind: it's wet.",
-      maze: picture.read_maze(drawn, "CB BA"),
+      maze: Maze {
+        ..picture.read_maze(drawn),
+        pumps: [Pump { from: 2, to: 1 }, Pump { from: 1, to: 0 }],
+      },
       ball: Spot { row: 1, column: 3 },
       water: [3, 0, 2],
       is_open: [false, false],
@@ -152,8 +155,10 @@ test "there are at most nine pumps, all different, between chambers that exist" 
   expect mistake_with("B to A", each("D to A", "A to D")) == "line 4: this maze has no chamber D"
   expect mistake_with("B to A", "B to B") == "line 4: a pump has to join two different chambers"
   expect mistake_with("B to A", "C to B") == "line 4: the pump C to B is listed twice"
-  expect mistake_with("C to B, B to A", each("", "CB", "C B", "c to b", "C to B,", "C to B to A"))
-    == "line 4: pumps have to be written like `pumps: C to B, B to A`"
+  expect mistake_with(
+    "C to B, B to A",
+    each("", "C", "CB", "C B", "c to b", "C to B,", "C to B to A"),
+  ) == "line 4: pumps have to be written like `pumps: C to B, B to A`"
 
   nine = "A to B, A to C, A to D, B to A, B to C, B to D, C to A, C to B, C to D"
   tanks = "#*########\n#Ao#B#C#D#\n##########"

@@ -1,4 +1,4 @@
-import ./picture
+import ./samples
 
 const tanks = `
   #######*#
@@ -11,10 +11,10 @@ const tanks = `
 
 // A holds 4 buckets, B holds 4 and C holds 5.
 fn play(buckets: [Int], actions: [Action]) -> Move {
-  walls = picture.read_maze(tanks, "AB AC CA BA")
-  state = State { ball: picture.find_ball(tanks), water: buckets, is_open: [false, false] }
+  sketch = samples.sketch_of(tanks, "A to B, A to C, C to A, B to A")
+  state = State { ball: sketch.ball, water: buckets, is_open: [false, false] }
   var last = Move { state, path: [] }
-  for action in actions { last = act(walls, last.state, action) }
+  for action in actions { last = act(sketch.maze, last.state, action) }
   last
 }
 

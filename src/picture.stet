@@ -5,7 +5,7 @@
 //     *       a way out                   o        the ball
 //
 // A blank is any other square of a chamber.
-import ./maze { Chamber, Gate, GateKind, Height, Maze, Pump, Spot, Tile }
+import ./maze { Chamber, Gate, GateKind, Height, Maze, Spot, Tile }
 
 // What can be wrong at one square. A fault of a whole chamber is put at its letter, if it has one.
 pub table Fault   | message: Str {
@@ -19,12 +19,11 @@ pub table Fault   | message: Str {
   misplaced_gate  | "a gate has to be between two chambers, with walls or slopes on its other sides"
 }
 
-pub type PictureError = at(Spot, Fault) | ragged(row: Size) | missing(Char) | bad_pump(Text)
+pub type PictureError = at(Spot, Fault) | ragged(row: Size) | missing(Char)
 
 type Picture { rows: List<Text> }
 
-// `pumps` names the two ends of each pump, as in "AB CA".
-pub fn read_maze(text: Str, pumps: Str) -> Maze {
+pub fn read_maze(text: Str) -> Maze {
   picture = Picture.of(text)
   areas = picture.chamber_areas()
   tiles = List.filled_by(picture.rows.size, row => {
@@ -42,8 +41,6 @@ pub fn read_maze(text: Str, pumps: Str) -> Maze {
   // A stray letter or digit looks like a skip, so skips wait until no square is wrong.
   picture.require_no_skip('A', maze.chambers.size)
   picture.require_no_skip('1', maze.gates.size)
-
-  for word in pumps.words() { maze.pumps.push(read_pump(word, areas.size)) }
   maze
 }
 
@@ -197,14 +194,4 @@ fn read_gate(walls: Maze, spot: Spot) -> Gate {
     }
     else => fail PictureError.at(spot, :misplaced_gate)
   }
-}
-
-fn read_pump(word: Str, chamber_count: Int) -> Pump {
-  ends = word.bytes.map(letter => Int(letter) - Int('A'))
-  [from, to] = ends else fail PictureError.bad_pump(word)
-  if from == to or not ends.all(end => 0 <= end < chamber_count) {
-    fail PictureError.bad_pump(word)
-  }
-
-  Pump { from, to }
 }

@@ -7,15 +7,14 @@ const small = `
   ########
   `
 
-test "reads the squares, gates and pumps" {
-  found = read_maze(small, "CA AB")
+test "reads the squares and gates" {
+  found = read_maze(small)
   expect find_ball(small) == Spot { row: 1, column: 3 }
   expect found.tiles[2]
     == [:wall, :slope(:left), :room(0), :room(0), :gate(0), :room(1), :room(1), :wall]
   expect found.tile(Spot { row: 1, column: 5 }) == :slope(:right)
   expect found.tile(Spot { row: 0, column: 6 }) == :exit
   expect found.tile(Spot { row: -1, column: 6 }) == :wall
-  expect found.pumps == [Pump { from: 2, to: 0 }, Pump { from: 0, to: 1 }]
   expect found.gates == [
     Gate { spot: Spot { row: 2, column: 4 }, kind: :door, first: 0, second: 1, sill: 3_000_000 },
     Gate { spot: Spot { row: 3, column: 6 }, kind: :hatch, first: 1, second: 2, sill: 3_000_000 },
@@ -23,14 +22,14 @@ test "reads the squares, gates and pumps" {
 }
 
 test "a bucket raises a narrow row more than a wide one" {
-  expect read_maze(small, "").chambers[0].levels
+  expect read_maze(small).chambers[0].levels
     == [3_000_000, 3_500_000, 4_000_000, 4_333_333, 4_666_666, 5_000_000]
 }
 
 fn at(row: Int, column: Int, fault: Fault) -> PictureError { :at(Spot { row, column }, fault) }
 
 fn error_in(text: Str) -> PictureError? {
-  _ = read_maze(text, "") catch e { return e }
+  _ = read_maze(text) catch e { return e }
   none
 }
 
@@ -47,11 +46,10 @@ test "a picture that makes no sense is refused, at the square that's wrong" {
   expect error_in("#####\n#A2B#\n#####") == :missing('1')
   expect error_in("#####\n#A  #\n# # #\n#####") == at(1, 1, :two_basins)
   expect error_in("####\n#A1#\n####") == at(1, 2, :misplaced_gate)
-  expect read_maze(small, each("A", "AA", "AD", "ABC")) fails :bad_pump(_)
   expect find_ball("###\n#A#\n###") fails :missing('o')
   expect find_ball("####\n#oo#\n####") fails :at(Spot { row: 1, column: 2 }, :repeated)
 }
 
 test "a way out can be on any edge" {
-  expect read_maze("#*#\n*A*\n#*#", "").tiles.sum(row => row.count(tile => tile is :exit)) == 4
+  expect read_maze("#*#\n*A*\n#*#").tiles.sum(row => row.count(tile => tile is :exit)) == 4
 }

@@ -1,5 +1,6 @@
 import ./maze { Pump }
 import ./picture
+import ./samples
 
 const dip = `
   ######*########
@@ -35,12 +36,12 @@ const adrift = `
   `
 
 fn check(drawn: Str, buckets: [Int], pumps: Str) -> Puzzle {
-  maze = picture.read_maze(drawn, pumps)
+  maze = samples.sketch_of(drawn, pumps).maze
   solve(maze, begin(drawn, buckets, List.filled(maze.gates.size, false)))
 }
 
 test "a maze that takes a fall and a rise passes" {
-  found = check(dip, [2, 0, 1, 6], "DB")
+  found = check(dip, [2, 0, 1, 6], "D to B")
   expect found.par == 4
   expect found.route == [:open(0), :close(0), :pump(Pump { from: 3, to: 1 }), :open(1)]
 }
@@ -51,15 +52,15 @@ test "a maze is refused if the ball can get out without a fall, or without a ris
 }
 
 test "a maze is refused if its water or its ball is wrong, or it has no way out" {
-  expect check(dip, [each(-1, 3), 0, 1, 6], "DB") fails Flaw.water_does_not_fit
-  expect check(dip, [2, 0, 1], "DB") fails Flaw.water_does_not_fit
-  expect check(dip, [1, 0, 1, 6], "DB") fails Flaw.ball_not_submerged
+  expect check(dip, [each(-1, 3), 0, 1, 6], "D to B") fails Flaw.water_does_not_fit
+  expect check(dip, [2, 0, 1], "D to B") fails Flaw.water_does_not_fit
+  expect check(dip, [1, 0, 1, 6], "D to B") fails Flaw.ball_not_submerged
   expect check(adrift, [2], "") fails Flaw.ball_not_trapped
   expect check(dip, [2, 0, 1, 6], "") fails Flaw.no_escape
 }
 
 fn begin(drawn: Str, buckets: [Int], is_open: [Bool]) -> State {
-  starting_state(picture.read_maze(drawn, ""), picture.find_ball(drawn), buckets, is_open)
+  starting_state(picture.read_maze(drawn), picture.find_ball(drawn), buckets, is_open)
 }
 
 const locks = `

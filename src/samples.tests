@@ -1,4 +1,5 @@
 // Mazes that several tests use, each as it would be written in a file.
+import ./maze_file { Sketch }
 
 pub const shipped: [u8] = embed "../mazes/three-more.txt"
 
@@ -181,3 +182,9 @@ pub const teaspoon = `
 
 // The picture in a file of one maze. Every other line has a colon.
 pub fn picture_of(file: Str) -> Text { file.lines().filter(line => not line.has(':')).join("\n") }
+
+// A dry maze with this picture, and any pumps as they'd be written in a file.
+pub fn sketch_of(picture: Str, pumps: Str = "") -> Sketch {
+  pumps_line = if pumps.is_empty() { "" } else { "pumps: {pumps}" }
+  maze_file.mazes_in("name: Sample\n{pumps_line}\n{picture}")[0]
+}

@@ -1,5 +1,5 @@
 import ./maze { Pump }
-import ./picture
+import ./samples
 
 // The ball has to drop into B and roll to the right before it can rise. A holds 2 buckets, B holds
 // 7, C holds 1 and D holds 6.
@@ -13,11 +13,11 @@ const dip = `
   `
 
 fn start(buckets: [Int]) -> State {
-  State { ball: picture.find_ball(dip), water: buckets, is_open: [false, false] }
+  State { ball: samples.sketch_of(dip).ball, water: buckets, is_open: [false, false] }
 }
 
 test "finds the escape, and none where there's too little water or a fall is banned" {
-  walls = picture.read_maze(dip, "DB")
+  walls = samples.sketch_of(dip, "D to B").maze
   expect shortest_escape(walls, start([2, 0, 1, 6]))
     == [:open(0), :close(0), :pump(Pump { from: 3, to: 1 }), :open(1)]
   expect shortest_escape(walls, start([2, 0, 1, 3])) is none
@@ -34,7 +34,8 @@ fn escapes_within(walls: Maze, state: State, limit: Int) -> Bool {
 }
 
 test "the escape works, and no shorter one does" {
-  walls = picture.read_maze(dip, each("DB", "DB BD AC", "DA BC", "BD DC"))
+  pumps = each("D to B", "D to B, B to D, A to C", "D to A, B to C", "B to D, D to C")
+  walls = samples.sketch_of(dip, pumps).maze
   first = start([2, each(0..=7), each(0, 1), each(0, 3, 6)])
   actions = shortest_escape(walls, first) else {
     expect not escapes_within(walls, first, 6)
@@ -66,7 +67,13 @@ fn first_escape(walls: Maze, state: State, banned: Direction?, length: Int) -> L
 }
 
 test "in a tie, the first move that differs decides: gates by number, then pumps as listed" {
-  walls = picture.read_maze(dip, each("DB CB", "CB DB", "DC DB AB", "AB BD DB DC"))
+  pumps = each(
+    "D to B, C to B",
+    "C to B, D to B",
+    "D to C, D to B, A to B",
+    "A to B, B to D, D to B, D to C",
+  )
+  walls = samples.sketch_of(dip, pumps).maze
   first = start([2, each(0..=7), each(0, 1), each(0, 3, 6)])
   banned = each<Direction?>(none, :up, :down)
   actions = shortest_escape(walls, first, banned) else return

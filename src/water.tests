@@ -2,7 +2,7 @@ import ./picture
 
 fn settle_in(text: Str, is_open: [Bool], start: [Int]) -> List<Int> {
   var water = copy start
-  settle(picture.read_maze(text, ""), is_open, edit water)
+  settle(picture.read_maze(text), is_open, edit water)
   water
 }
 
