@@ -1,4 +1,4 @@
-import ./picture
+import ./maze_file { Sketch }
 import ./puzzle
 import ./samples
 import ./search
@@ -28,10 +28,10 @@ const dip = `
   `
 
 test "counts the start, the wins and the lost positions, up to the limit and no further" {
-  walls = samples.sketch_of(paddling_pool, "C to B").maze
-  start = puzzle.starting_state(walls, picture.find_ball(paddling_pool), [8, 0, 12], [false])
-  expect Census.of(walls, start, each(9, 10)) == Census { positions: 9, lost: 5 }
-  expect Census.of(walls, start, each(0..9)) is none
+  sketch = Sketch { ..samples.sketch_of(paddling_pool, "C to B"), water: [8, 0, 12] }
+  start = puzzle.starting_state(sketch)
+  expect Census.of(sketch.maze, start, each(9, 10)) == Census { positions: 9, lost: 5 }
+  expect Census.of(sketch.maze, start, each(0..9)) is none
 }
 
 // Makes every move from every state that's known, again and again, until there's nothing new.
@@ -52,9 +52,10 @@ fn model_positions(walls: Maze, start: State) -> List<State> {
 
 test "the positions are those of a slow model, and a lost one is one that has no hint" {
   pumps = each("", "D to B", "D to B, B to D, A to C", "D to A, B to C", "B to D, D to C")
-  walls = samples.sketch_of(dip, pumps).maze
   buckets = [2, each(0, 3, 7), each(0, 1), each(0, 3, 6)]
-  start = puzzle.starting_state(walls, picture.find_ball(dip), buckets, [false, false])
+  sketch = Sketch { ..samples.sketch_of(dip, pumps), water: buckets }
+  walls = sketch.maze
+  start = puzzle.starting_state(sketch)
   states = model_positions(walls, start)
   lost = states.count(state => {
     not moves.is_out(walls, state) and search.shortest_escape(walls, state) is none

@@ -20,9 +20,7 @@ pub fn judge(sketch: Sketch) -> Verdict {
 
   claim terminates
 
-  start = puzzle.starting_state(sketch.maze, sketch.ball, sketch.water, sketch.is_open) catch e {
-    return :flawed(e)
-  }
+  start = puzzle.starting_state(sketch) catch e { return :flawed(e) }
 
   // The count comes before the searches, which have no limit of their own.
   counts = Census.of(sketch.maze, start, max_positions) else return :too_many_positions
@@ -51,7 +49,6 @@ fn tell_flaw(flaw: Flaw) -> Text {
     :no_escape => "no way out"
     :escapes_without_going(:up, route) => "out without a rise: {spell_route(route)}"
     :escapes_without_going(:down, route) => "out without a fall: {spell_route(route)}"
-    :water_does_not_fit => panic("a sketch's water fits")
   }
 }
 

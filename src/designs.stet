@@ -38,8 +38,7 @@ pub fn Design.check(self) -> Puzzle {
     result.start.is_open.size == result.maze.gates.size and not result.start.is_open.has(true)
   }
 
-  start = puzzle.starting_state(@sketch.maze, @sketch.ball, @sketch.water, @sketch.is_open)
-  solved = puzzle.solve(@sketch.maze, start)
+  solved = puzzle.solve(@sketch.maze, puzzle.starting_state(@sketch))
   if solved.par != @par { fail WrongPar { fewest_moves: solved.par } }
   solved
 }

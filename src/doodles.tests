@@ -16,8 +16,9 @@ pub fn doodle(seed: Int, open_bits: Int) -> Sketch {
     })
 
     is_open = List.filled_by(sketch.maze.gates.size, gate => ((open_bits >> gate) & 1) == 1)
-    _ = puzzle.starting_state(sketch.maze, sketch.ball, water, is_open) catch _ { continue }
-    return Sketch { ..sketch, water, is_open }
+    filled = Sketch { ..sketch, water, is_open }
+    _ = puzzle.starting_state(filled) catch _ { continue }
+    return filled
   }
 }
 

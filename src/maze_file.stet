@@ -4,6 +4,7 @@ import ./command
 import ./lines { Line }
 import ./maze { Maze, Pump, Spot, chamber_name, gate_name }
 import ./picture { Fault, PictureError }
+import ./water { has_room_for }
 
 const max_mazes = 50
 const max_columns = 26
@@ -12,7 +13,7 @@ const max_pumps = 9
 const max_name_chars = 18
 const max_tip_chars = 78
 
-// A maze that's well written, but hasn't been checked. Its water fits.
+// A maze that's well written, but hasn't been checked.
 pub data Sketch {
   name: Text,
   tip: Text?,
@@ -20,7 +21,7 @@ pub data Sketch {
   ball: Spot,
   water: List<Int>,
   is_open: List<Bool>,
-}
+} where has_room_for(maze, water) and is_open.size == maze.gates.size
 
 // Lines and columns count from 1.
 pub type Mistake =

@@ -1,12 +1,12 @@
 // A puzzle is a maze and its starting state, once they've passed the check.
 import ./ball { Direction, State }
-import ./maze { Maze, Spot }
+import ./maze { Maze }
+import ./maze_file { Sketch }
 import ./moves { Action }
 import ./search
 import ./water
 
 pub type Flaw =
-  | water_does_not_fit
   | ball_not_submerged
   | ball_not_trapped
   | water_not_settled
@@ -38,21 +38,19 @@ pub spec fn is_fair_start(maze: Maze, start: State) -> Bool {
     and ball.is_at_rest(maze, start, start.ball)
 }
 
-pub fn starting_state(maze: Maze, spot: Spot, buckets: [Int], is_open: [Bool]) -> State {
-  require is_open.size == maze.gates.size
+pub fn starting_state(sketch: Sketch) -> State {
+  claim if succeeds { is_fair_start(sketch.maze, result) }
   claim if succeeds {
-    is_fair_start(maze, result) and result.ball == spot and result.water == buckets
+    result.ball == sketch.ball and result.water == sketch.water and result.is_open == sketch.is_open
   }
-
-  claim if succeeds { result.is_open == is_open }
 
   // Water is only refused if it would run, which it never does with every gate closed.
   claim if fails Flaw.water_not_settled {
-    not water.is_settled(maze, is_open, buckets) and is_open.has(true)
+    not water.is_settled(sketch.maze, sketch.is_open, sketch.water) and sketch.is_open.has(true)
   }
 
-  start = State { ball: spot, water: buckets, is_open }
-  if not water.has_room_for(maze, start.water) { fail Flaw.water_does_not_fit }
+  maze = sketch.maze
+  start = State { ball: sketch.ball, water: sketch.water, is_open: sketch.is_open }
   if maze.tile(start.ball) is not :room(_) or not ball.is_submerged(maze, start, start.ball) {
     fail Flaw.ball_not_submerged
   }

@@ -1,5 +1,4 @@
 import ./maze { Pump }
-import ./picture
 import ./samples
 
 const dip = `
@@ -36,8 +35,8 @@ const adrift = `
   `
 
 fn check(drawn: Str, buckets: [Int], pumps: Str) -> Puzzle {
-  maze = samples.sketch_of(drawn, pumps).maze
-  solve(maze, begin(drawn, buckets, List.filled(maze.gates.size, false)))
+  sketch = Sketch { ..samples.sketch_of(drawn, pumps), water: buckets }
+  solve(sketch.maze, starting_state(sketch))
 }
 
 test "a maze that takes a fall and a rise passes" {
@@ -51,16 +50,14 @@ test "a maze is refused if the ball can get out without a fall, or without a ris
   expect check(only_down, [2, 0], "") fails Flaw.escapes_without_going(:up, [:open(0)])
 }
 
-test "a maze is refused if its water or its ball is wrong, or it has no way out" {
-  expect check(dip, [each(-1, 3), 0, 1, 6], "D to B") fails Flaw.water_does_not_fit
-  expect check(dip, [2, 0, 1], "D to B") fails Flaw.water_does_not_fit
+test "a maze is refused if its ball isn't at rest under water, or it has no way out" {
   expect check(dip, [1, 0, 1, 6], "D to B") fails Flaw.ball_not_submerged
   expect check(adrift, [2], "") fails Flaw.ball_not_trapped
   expect check(dip, [2, 0, 1, 6], "") fails Flaw.no_escape
 }
 
 fn begin(drawn: Str, buckets: [Int], is_open: [Bool]) -> State {
-  starting_state(picture.read_maze(drawn), picture.find_ball(drawn), buckets, is_open)
+  starting_state(Sketch { ..samples.sketch_of(drawn), water: buckets, is_open })
 }
 
 const locks = `

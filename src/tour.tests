@@ -30,7 +30,7 @@ pub fn for_every_turn(check: fn(Turn)) {
   open_bits = if index < closed_count { 0 } else { 1 + index % 15 }
   sketch = maze_file.mazes_in(samples.shipped).get(index - designs.all.size)
     else doodles.doodle(index, open_bits)
-  start = puzzle.starting_state(sketch.maze, sketch.ball, sketch.water, sketch.is_open)
+  start = puzzle.starting_state(sketch)
   expect visit(sketch.maze, start, check) > 1
 }
 

@@ -29,6 +29,13 @@ test "a bucket stays put if it would end no lower" {
   expect settle_in(wide_and_narrow, [true], [2, 1]) == [2, 1]
 }
 
+test "water only fits if each chamber has an amount, from none to all that it holds" {
+  maze = picture.read_maze(wide_and_narrow)
+  expect has_room_for(maze, [each(0, 12), 4])
+  expect not has_room_for(maze, [each(-1, 13), 4])
+  expect not has_room_for(maze, [12])
+}
+
 const weirs = `
   ##########
   #A #######
