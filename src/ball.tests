@@ -2,8 +2,9 @@ import ./picture
 
 // Spells the ball's path with ^, v, < and >.
 fn route(text: Str, buckets: [Int], is_open: [Bool] = []) -> Text {
-  state = State { ball: picture.find_ball(text), water: buckets, is_open }
-  path = trace_path(picture.read_maze(text), state)
+  layout = picture.read_layout(text)
+  state = State { ball: layout.ball, water: buckets, is_open }
+  path = trace_path(layout.maze, state)
   var arrows = ""
   for at in 1..path.size {
     arrows.add(match (path[at].row - path[at - 1].row, path[at].column - path[at - 1].column) {
@@ -18,8 +19,9 @@ fn route(text: Str, buckets: [Int], is_open: [Bool] = []) -> Text {
   arrows
 }
 
+// Every picture needs a way out. One in a corner is out of the ball's reach.
 const leaning_right = `
-  #######
+  *######
   ###/ A#
   ##/   #
   # o   #
@@ -29,7 +31,7 @@ const leaning_right = `
   `
 
 const leaning_left = `
-  #######
+  *######
   #A \###
   #   \##
   #   o #
@@ -55,7 +57,7 @@ test "the ball floats on the highest full row, and a part of a row doesn't lift 
 }
 
 const notches = `
-  #######
+  *######
   #///\\#
   #o   A#
   #\\\\/#

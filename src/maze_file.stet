@@ -224,13 +224,10 @@ fn Draft.add_row(edit self, line: Size, row: Str) {
 }
 
 fn Draft.finish(self) -> Sketch {
-  if @rows.is_empty() { refuse(@name.line, "this maze has no picture") }
+  if @rows.is_empty() { fail @missing("picture") }
   text = @rows.map(row => row.value).join("\n")
-  var maze = picture.read_maze(text) catch e { fail @locate(e) }
-  ball = picture.find_ball(text) catch e { fail @locate(e) }
-  if not maze.tiles.any(row => row.has(:exit)) {
-    refuse(@name.line, "this maze has no way out (*)")
-  }
+  layout = picture.read_layout(text) catch e { fail @locate(e) }
+  var maze = layout.maze
 
   var water = List.filled(maze.chambers.size, 0)
   if @water is some(fills) {
@@ -262,7 +259,7 @@ fn Draft.finish(self) -> Sketch {
     }
   }
 
-  Sketch { name: @name.value, tip: @tip, maze, ball, water, is_open }
+  Sketch { name: @name.value, tip: @tip, maze, ball: layout.ball, water, is_open }
 }
 
 fn require_chamber(line: Size, maze: Maze, chamber: Size) {
@@ -273,15 +270,17 @@ fn require_chamber(line: Size, maze: Maze, chamber: Size) {
 
 fn Draft.locate(self, error: PictureError) -> Mistake {
   match error {
-    :at(spot, fault) => :at_square(@rows[spot.row].line, spot.column + 1, fault.message)
     :ragged(row) => {
       widths = "{@rows[row].value.size}, but the first row's is {@rows[0].value.size}"
       :in_line(@rows[row].line, "this row's width is {widths}")
     }
-    :missing(mark) => :in_line(@name.line, match mark {
-      'o' => "this maze has no ball (o)"
-      '1'..='9' => "this maze has no gate {mark}, and numbers can't be skipped"
-      else => "this maze has no chamber {mark}, and letters can't be skipped"
-    })
+    :at(spot, fault) => :at_square(@rows[spot.row].line, spot.column + 1, fault.message)
+    :skipped_letter(letter) => @missing("chamber {letter}, and letters can't be skipped")
+    :skipped_number(number) => @missing("gate {number}, and numbers can't be skipped")
+    :no_ball => @missing("ball (o)")
+    :no_exit => @missing("way out (*)")
   }
 }
+
+// Something that's missing has no line of its own, so it's reported at the maze's name.
+fn Draft.missing(self, what: Str) -> Mistake { :in_line(@name.line, "this maze has no {what}") }

@@ -30,7 +30,7 @@ test "reads a maze's name, tip, water, pumps and picture" {
       name: "Pool",
       tip: "Mind: it's wet.",
       maze: Maze {
-        ..picture.read_maze(drawn),
+        ..picture.read_layout(drawn).maze,
         pumps: [Pump { from: 2, to: 1 }, Pump { from: 1, to: 0 }],
       },
       ball: Spot { row: 1, column: 3 },

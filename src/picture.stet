@@ -19,46 +19,60 @@ pub table Fault   | message: Str {
   misplaced_gate  | "a gate has to be between two chambers, with walls or slopes on its other sides"
 }
 
-pub type PictureError = at(Spot, Fault) | ragged(row: Size) | missing(Char)
+pub type PictureError =
+  | ragged(row: Size)
+  | at(Spot, Fault)
+  | skipped_letter(Char)
+  | skipped_number(Char)
+  | no_ball
+  | no_exit
+
+// All that a picture shows. The maze has no pumps yet.
+pub data Layout { maze: Maze, ball: Spot }
 
 type Picture { rows: List<Text> }
 
-pub fn read_maze(text: Str) -> Maze {
-  picture = Picture.of(text)
-  areas = picture.chamber_areas()
-  tiles = List.filled_by(picture.rows.size, row => {
-    List.filled_by(picture.rows[row].size, column => picture.tile(Spot { row, column }, areas))
-  })
+// Only a picture's first mistake is reported, so the order of these steps is the order of mistakes.
+pub fn read_layout(text: Str) -> Layout {
+  picture = Picture { rows: text.lines().map(line => "{line}") }
+  picture.require_rectangle()
 
-  var maze = Maze { tiles, chambers: [], gates: [], pumps: [] }
-  for area in areas {
-    maze.chambers.push(Chamber { label: area[0], levels: levels(area, tiles.size) })
-  }
+  // A square can be wrong by itself, or as part of a chamber, or as a gate, or as a second ball.
+  picture.require_allowed_squares()
 
-  for spot in picture.series('1', '9') { maze.gates.push(read_gate(maze, spot)) }
-  _ = picture.ball()  // A second ball is a wrong square too.
+  letters = picture.find_marks(mark => mark is 'A'..='Z')
+  picture.require_no_repeat(letters)
+  areas = picture.chamber_areas(letters)  // Fails if a chamber has two letters, or two basins.
+  tiles = picture.tiles(areas)            // Fails if a chamber has no letter.
+  chambers = areas.map(area => Chamber { label: area[0], levels: levels(area, tiles.size) })
+  var maze = Maze { tiles, chambers, gates: [], pumps: [] }
 
-  // A stray letter or digit looks like a skip, so skips wait until no square is wrong.
-  picture.require_no_skip('A', maze.chambers.size)
-  picture.require_no_skip('1', maze.gates.size)
-  maze
+  numbers = picture.find_marks(mark => mark is '1'..='9')
+  picture.require_no_repeat(numbers)
+  for spot in numbers { maze.gates.push(read_gate(maze, spot)) }
+
+  balls = picture.find_marks(mark => mark == 'o')
+  picture.require_no_repeat(balls)
+
+  // A stray letter or digit looks like a skip, so what's missing waits until no square is wrong.
+  if picture.first_skip('A', letters) is some(letter) { fail PictureError.skipped_letter(letter) }
+  if picture.first_skip('1', numbers) is some(number) { fail PictureError.skipped_number(number) }
+  ball = balls.first() else fail PictureError.no_ball
+  if not maze.tiles.any(row => row.has(:exit)) { fail PictureError.no_exit }
+
+  Layout { maze, ball }
 }
 
-pub fn find_ball(text: Str) -> Spot { Picture.of(text).ball() else fail PictureError.missing('o') }
-
-fn Picture.of(text: Str) -> Picture {
-  picture = Picture { rows: text.lines().map(line => "{line}") }
-  for row, line in picture.rows {
-    if line.size != picture.rows[0].size { fail PictureError.ragged(row) }
+fn Picture.require_rectangle(self) {
+  for row, line in @rows {
+    if line.size != @rows[0].size { fail PictureError.ragged(row) }
   }
+}
 
-  for spot in picture.spots() {
-    if fault_of(picture.square(spot), picture.is_edge(spot)) is some(fault) {
-      fail PictureError.at(spot, fault)
-    }
+fn Picture.require_allowed_squares(self) {
+  for spot in @spots() {
+    if fault_of(@square(spot), @is_edge(spot)) is some(fault) { fail PictureError.at(spot, fault) }
   }
-
-  picture
 }
 
 pub fn is_in_key(mark: u8) -> Bool { mark is '#' | '/' | '\\' | '*' | '1'..='9' or is_room(mark) }
@@ -89,28 +103,32 @@ fn Picture.spots(self) -> List<Spot> {
   spots
 }
 
-// Finds the marks from `first` to `last` that the picture has, in that order. None may be repeated.
-fn Picture.series(self, first: u8, last: u8) -> List<Spot> {
-  spots = @spots().filter(spot => first <= @square(spot) <= last).sorted_by(spot => @square(spot))
-  for at in 1..spots.size {
-    if @square(spots[at]) == @square(spots[at - 1]) { fail PictureError.at(spots[at], :repeated) }
-  }
-
-  spots
+// Returns the squares in the order of their marks, and those with the same mark in reading order.
+fn Picture.find_marks(self, is_wanted: fn(u8) -> Bool) -> List<Spot> {
+  @spots().filter(spot => is_wanted(@square(spot))).sorted_by(spot => @square(spot))
 }
 
-fn Picture.ball(self) -> Spot? { @series('o', 'o').first() }
-
-fn Picture.require_no_skip(self, first: u8, count: Size) {
-  for mark in first..first + u8(count) {
-    if not @rows.any(row => row.bytes.has(mark)) { fail PictureError.missing(Char(mark)) }
+// `found` is a result of `find_marks`, here and in `first_skip`.
+fn Picture.require_no_repeat(self, found: [Spot]) {
+  for at in 1..found.size {
+    if @square(found[at]) == @square(found[at - 1]) { fail PictureError.at(found[at], :repeated) }
   }
+}
+
+// The first mark that's left out, of those that should count up from `first`.
+fn Picture.first_skip(self, first: u8, found: [Spot]) -> Char? {
+  for at, spot in found {
+    expected = first + u8(at)
+    if @square(spot) != expected { return Char(expected) }
+  }
+
+  none
 }
 
 // Returns the squares of each chamber, beginning with the one that names it.
-fn Picture.chamber_areas(self) -> List<List<Spot>> {
+fn Picture.chamber_areas(self, labels: [Spot]) -> List<List<Spot>> {
   var areas = List<List<Spot>>()
-  for label in @series('A', 'Z') {
+  for label in labels {
     if areas.any(area => area.has(label)) { fail PictureError.at(label, :two_names) }
     area = flood(label, spot => is_room(@square(spot)))
     if not is_one_basin(area) { fail PictureError.at(label, :two_basins) }
@@ -118,6 +136,12 @@ fn Picture.chamber_areas(self) -> List<List<Spot>> {
   }
 
   areas
+}
+
+fn Picture.tiles(self, areas: [List<Spot>]) -> List<List<Tile>> {
+  List.filled_by(@rows.size, row => {
+    List.filled_by(@rows[row].size, column => @tile(Spot { row, column }, areas))
+  })
 }
 
 fn Picture.tile(self, spot: Spot, areas: [List<Spot>]) -> Tile {

@@ -7,9 +7,9 @@ const small = `
   ########
   `
 
-test "reads the squares and gates" {
-  found = read_maze(small)
-  expect find_ball(small) == Spot { row: 1, column: 3 }
+test "reads the squares, the gates and the ball" {
+  found = read_layout(small).maze
+  expect read_layout(small).ball == Spot { row: 1, column: 3 }
   expect found.tiles[2]
     == [:wall, :slope(:left), :room(0), :room(0), :gate(0), :room(1), :room(1), :wall]
   expect found.tile(Spot { row: 1, column: 5 }) == :slope(:right)
@@ -22,14 +22,14 @@ test "reads the squares and gates" {
 }
 
 test "a bucket raises a narrow row more than a wide one" {
-  expect read_maze(small).chambers[0].levels
+  expect read_layout(small).maze.chambers[0].levels
     == [3_000_000, 3_500_000, 4_000_000, 4_333_333, 4_666_666, 5_000_000]
 }
 
 fn at(row: Int, column: Int, fault: Fault) -> PictureError { :at(Spot { row, column }, fault) }
 
 fn error_in(text: Str) -> PictureError? {
-  _ = read_maze(text) catch e { return e }
+  _ = read_layout(text) catch e { return e }
   none
 }
 
@@ -42,14 +42,16 @@ test "a picture that makes no sense is refused, at the square that's wrong" {
   expect error_in("####\n#AB#\n####") == at(1, 2, :two_names)
   expect error_in("#####\n#A#A#\n#####") == at(1, 3, :repeated)
   expect error_in("#######\n#A1B1C#\n#######") == at(1, 4, :repeated)
-  expect error_in("#####\n#A#C#\n#####") == :missing('B')
-  expect error_in("#####\n#A2B#\n#####") == :missing('1')
+  expect error_in("#####\n#A#C#\n#####") == :skipped_letter('B')
+  expect error_in("#####\n#A2B#\n#####") == :skipped_number('1')
   expect error_in("#####\n#A  #\n# # #\n#####") == at(1, 1, :two_basins)
   expect error_in("####\n#A1#\n####") == at(1, 2, :misplaced_gate)
-  expect find_ball("###\n#A#\n###") fails :missing('o')
-  expect find_ball("####\n#oo#\n####") fails :at(Spot { row: 1, column: 2 }, :repeated)
+  expect error_in("###\n#A#\n###") == :no_ball
+  expect error_in("#####\n#ooA#\n#####") == at(1, 2, :repeated)
+  expect error_in("####\n#Ao#\n####") == :no_exit
 }
 
 test "a way out can be on any edge" {
-  expect read_maze("#*#\n*A*\n#*#").tiles.sum(row => row.count(tile => tile is :exit)) == 4
+  found = read_layout("#*##\n*Ao*\n#*##").maze
+  expect found.tiles.sum(row => row.count(tile => tile is :exit)) == 4
 }

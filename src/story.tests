@@ -17,7 +17,7 @@ test "tells which chambers gained and lost water" {
 
 const pool = `
   ###*#
-  #A  #
+  #Ao #
   #   #
   #1###
   #B###
@@ -38,7 +38,7 @@ fn told(buckets: Int, from: (Int, Int), arrows: Str) -> Text {
   }
 
   state = State { ball: path[path.size - 1], water: [buckets, 1], is_open: [true] }
-  tell_ball(picture.read_maze(pool), state, path)
+  tell_ball(picture.read_layout(pool).maze, state, path)
 }
 
 test "tells how far the ball went, and where it is" {
@@ -90,7 +90,7 @@ test "after any move, the sentence tells every square of the ball's path" {
 }
 
 test "a ball that lies on a closed hatch is aground, even with water on both sides of the hatch" {
-  walls = picture.read_maze(pool)
+  walls = picture.read_layout(pool).maze
   state = State { ball: Spot { row: 2, column: 1 }, water: [1, 1], is_open: [false] }
   expect resting_place(walls, state) == "aground in A"
   expect resting_place(walls, State { ..state, is_open: [true] }) == "afloat in A"

@@ -1,14 +1,15 @@
 import ./picture
 
+// Every picture needs a ball and a way out, but the water takes no notice of either.
 fn settle_in(text: Str, is_open: [Bool], start: [Int]) -> List<Int> {
   var water = copy start
-  settle(picture.read_maze(text), is_open, edit water)
+  settle(picture.read_layout(text).maze, is_open, edit water)
   water
 }
 
 const wide_and_narrow = `
-  #######
-  #A  #B#
+  *######
+  #Ao #B#
   #   # #
   #   # #
   #   1 #
@@ -30,15 +31,15 @@ test "a bucket stays put if it would end no lower" {
 }
 
 test "water only fits if each chamber has an amount, from none to all that it holds" {
-  maze = picture.read_maze(wide_and_narrow)
+  maze = picture.read_layout(wide_and_narrow).maze
   expect has_room_for(maze, [each(0, 12), 4])
   expect not has_room_for(maze, [each(-1, 13), 4])
   expect not has_room_for(maze, [12])
 }
 
 const weirs = `
-  ##########
-  #A #######
+  *#########
+  #Ao#######
   #  #######
   #  1B 2C #
   #  #  #  #
@@ -53,13 +54,13 @@ test "water spills only down to the sill, and fills one basin before it runs on 
 }
 
 const u_bend = `
-  #######
+  *######
   #A###C#
   # ### #
   # ### #
   # ### #
   #1###2#
-  #B    #
+  #Bo   #
   #######
   `
 
@@ -70,8 +71,8 @@ test "water is pushed up through a full chamber, but not through one that has ro
 }
 
 const arch = `
-  #######
-  #B    #
+  *######
+  #Bo   #
   #1###2#
   #A###C#
   # ### #
@@ -84,8 +85,8 @@ test "water doesn't siphon over an arch" {
 }
 
 const fork = `
-  #######
-  #A    #
+  *######
+  #Ao   #
   #1###2#
   #B###C#
   # ### #
@@ -99,11 +100,11 @@ test "falling water takes the lowest place, and the first letter in a tie" {
 }
 
 const two_tanks = `
-  #######
+  *######
   #####C#
   #B### #
   #1###2#
-  #A    #
+  #Ao   #
   #######
   `
 
