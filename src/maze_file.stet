@@ -3,7 +3,7 @@
 import ./command
 import ./lines { Line }
 import ./maze { Maze, Pump, Spot, chamber_name, gate_name }
-import ./picture { Fault, PictureError }
+import ./picture { Fault, Layout, PictureError }
 import ./water { has_room_for }
 
 const max_mazes = 50
@@ -40,9 +40,18 @@ pub fn Mistake.message(self) -> Text {
 data Numbered<T> { line: Size, value: T }
 data Fill { chamber: Size, buckets: Size }
 
+// The lines that may come between a maze's name and its picture.
+table Field | article: Str {
+  tip       | "a"
+  water     | "a"
+  pumps     | "a"
+  open      | "an"
+}
+
 // What has been read of one maze so far.
 data Draft {
   name: Numbered<Text>,
+  given: List<Field> = [],
   tip: Text? = none,
   water: Numbered<List<Fill>>? = none,
   pumps: Numbered<List<Pump>>? = none,
@@ -106,31 +115,29 @@ fn Reading.begin(edit self, line: Size, name: Str) {
 }
 
 fn Draft.add_field(edit self, line: Size, key: Str, value: Str) {
-  is_given = match key {
-    "tip" => @tip is not none
-    "water" => @water is not none
-    "pumps" => @pumps is not none
-    "open" => @open_gates is not none
-    else => refuse(
-      line,
-      "a line with a colon has to begin `name:`, `tip:`, `water:`, `pumps:` or `open:`",
-    )
-  }
+  field = Field.from_name(key) else refuse(
+    line,
+    "a line with a colon has to begin `name:`, `tip:`, `water:`, `pumps:` or `open:`",
+  )
 
+  @require_in_place(line, field)
+  @given.push(field)
+  match field {
+    :tip => @tip = read_text(line, key, value, max_tip_chars)
+    :water => @water = Numbered { line, value: read_water(line, value) }
+    :pumps => @pumps = Numbered { line, value: read_pumps(line, value) }
+    :open => @open_gates = Numbered { line, value: read_open_gates(line, value) }
+  }
+}
+
+// A field comes before the picture, and once at most.
+fn Draft.require_in_place(self, line: Size, field: Field) {
   if not @rows.is_empty() {
-    refuse(line, "a maze's `{key}:` line has to come before its picture")
+    refuse(line, "a maze's `{field.name}:` line has to come before its picture")
   }
 
-  if is_given {
-    article = if key == "open" { "an" } else { "a" }
-    refuse(line, "this maze already has {article} `{key}:` line")
-  }
-
-  match key {
-    "tip" => @tip = read_text(line, key, value, max_tip_chars)
-    "water" => @water = Numbered { line, value: read_water(line, value) }
-    "pumps" => @pumps = Numbered { line, value: read_pumps(line, value) }
-    else => @open_gates = Numbered { line, value: read_open_gates(line, value) }
+  if @given.has(field) {
+    refuse(line, "this maze already has {field.article} `{field.name}:` line")
   }
 }
 
@@ -223,43 +230,56 @@ fn Draft.add_row(edit self, line: Size, row: Str) {
   @rows.push(Numbered { line, value: row })
 }
 
+// Mistakes are reported in the order of these steps, whatever the order of the lines.
 fn Draft.finish(self) -> Sketch {
+  Layout { maze, ball } = @layout()
+  water = @starting_water(maze)
+  pumps = @checked_pumps(maze)
+  is_open = @starting_gates(maze)
+  Sketch { name: @name.value, tip: @tip, maze: Maze { ..maze, pumps }, ball, water, is_open }
+}
+
+fn Draft.layout(self) -> Layout {
   if @rows.is_empty() { fail @missing("picture") }
-  text = @rows.map(row => row.value).join("\n")
-  layout = picture.read_layout(text) catch e { fail @locate(e) }
-  var maze = layout.maze
+  picture.read_layout(@rows.map(row => row.value).join("\n")) catch e { fail @locate(e) }
+}
 
+fn Draft.starting_water(self, maze: Maze) -> List<Int> {
   var water = List.filled(maze.chambers.size, 0)
-  if @water is some(fills) {
-    for fill in fills.value {
-      require_chamber(fills.line, maze, fill.chamber)
-      capacity = maze.chambers[fill.chamber].capacity()
-      if fill.buckets > capacity {
-        room = capacity.with_noun("bucket", "buckets")
-        refuse(fills.line, "too much water for {chamber_name(fill.chamber)}, which holds {room}")
-      }
-
-      water[fill.chamber] = fill.buckets
+  fills = @water else return water
+  for fill in fills.value {
+    require_chamber(fills.line, maze, fill.chamber)
+    capacity = maze.chambers[fill.chamber].capacity()
+    if fill.buckets > capacity {
+      room = capacity.with_noun("bucket", "buckets")
+      refuse(fills.line, "too much water for {chamber_name(fill.chamber)}, which holds {room}")
     }
+
+    water[fill.chamber] = fill.buckets
   }
 
-  if @pumps is some(pumps) {
-    for pump in pumps.value { require_chamber(pumps.line, maze, max(pump.from, pump.to)) }
-    maze.pumps = pumps.value
-  }
+  water
+}
 
+fn Draft.checked_pumps(self, maze: Maze) -> List<Pump> {
+  pumps = @pumps else return []
+  for pump in pumps.value { require_chamber(pumps.line, maze, max(pump.from, pump.to)) }
+  pumps.value
+}
+
+// Says for each gate whether it begins open.
+fn Draft.starting_gates(self, maze: Maze) -> List<Bool> {
   var is_open = List.filled(maze.gates.size, false)
-  if @open_gates is some(gates) {
-    for gate in gates.value {
-      if gate >= maze.gates.size {
-        refuse(gates.line, "this maze has no gate {gate_name(gate)}")
-      }
-
-      is_open[gate] = true
+  gates = @open_gates else return is_open
+  for gate in gates.value {
+    if gate >= maze.gates.size {
+      refuse(gates.line, "this maze has no gate {gate_name(gate)}")
     }
+
+    is_open[gate] = true
   }
 
-  Sketch { name: @name.value, tip: @tip, maze, ball: layout.ball, water, is_open }
+  is_open
 }
 
 fn require_chamber(line: Size, maze: Maze, chamber: Size) {
