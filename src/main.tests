@@ -19,32 +19,10 @@ fn last_line(typed: Str) -> Text {
 }
 
 test "a move is followed by the whole maze, the count and what happened" with scenarios {
-  with_game(() => {
-    expect transcript("open 1").ends_with(`
-
-      Maze 1 of 7: The Shallow End
-      ███████████████████████████████████████OUT███
-      ███~C~~~~~~~~~~~~~~~~~~~~~~~~~██████/// B ███
-      ███~~~~~~~~~~~~~~~~~~~~~~~~~~~███///      ███
-      ██████████████████████████████///         ███
-      ███ A  >  v    ███████████████            ███
-      ███\\\\\\ v    ███████████████            ███
-      █████████ >  >  >  >  >  > :1:(o)         ███
-      █████████\\\\\\\\\\\\\\\\\\\\\~~~~~~~~~~~~███
-      ██████████████████████████████~~~~~~~~~~~~███
-      ██████████████████████████████~~~~~~~~~~~~███
-      █████████████████████████████████████████████
-      Water  A 0/12   B 12/30   C 18/18
-      Gates  1 open
-      Pumps  C to B
-      Moves  1, par 3
-      Gate 1 opens. A loses 12 and B gains 12.
-      The ball falls 2 and rolls 8 right. It's afloat in B.
-
-      `)
-  })
+  with_game(() => { expect transcript("open 1").ends_with(first_move) })
 }
 
+const first_move: Str = embed "transcripts/first-move.txt"
 const shallow_end_played: Str = embed "transcripts/shallow-end.txt"
 const flume_played: Str = embed "transcripts/flume.txt"
 const deep_end_played: Str = embed "transcripts/deep-end.txt"
@@ -420,123 +398,17 @@ test "whatever comes with --check, it only exits with 0 if every file has passed
   })
 }
 
-// A raw string can't hold a backtick, so this has apostrophes in their place.
-const two_mazes_played = `
-  LET THE BEACH BALL UP
-  The ball (o) is trapped under water, and you can't touch it. Open gates and
-  run pumps until it floats OUT. Type 'help' for the commands, or 'rules'.
-
-  Maze 1 of 2: Paddling Pool
-  ███████████████████████████OUT███
-  ███~C~~~~~~~~~~~~~~~~███/// B ███
-  ███~~~~~~~~~~~~~~~~~~███      ███
-  ████████████████████████      ███
-  ███~A~(o)~~~████████████      ███
-  ███\\\\\\~~~████████████      ███
-  █████████~~~~~~~~~~~~[1]      ███
-  █████████\\\\\\\\\\\\\\\      ███
-  ████████████████████████      ███
-  ████████████████████████      ███
-  ████████████████████████      ███
-  █████████████████████████████████
-  Water  A 8/8   B 0/19   C 12/12
-  Gates  1 closed
-  Pumps  C to B
-  Moves  0, par 3
-  Keep the water on the ball's side.
-  Try 'open 1'. The ball can be out in 3 moves.
-
-  Maze 1 of 2: Paddling Pool
-  ███████████████████████████OUT███
-  ███~C~~~~~~~~~~~~~~~~███/// B ███
-  ███~~~~~~~~~~~~~~~~~~███      ███
-  ████████████████████████      ███
-  ███ A  >  v ████████████      ███
-  ███\\\\\\ v ████████████      ███
-  █████████ >  >  >  > :1:(o)   ███
-  █████████\\\\\\\\\\\\\\\~~~~~~███
-  ████████████████████████~~~~~~███
-  ████████████████████████~~~~~~███
-  ████████████████████████~~~~~~███
-  █████████████████████████████████
-  Water  A 0/8   B 8/19   C 12/12
-  Gates  1 open
-  Pumps  C to B
-  Moves  1, par 3
-  Gate 1 opens. A loses 8 and B gains 8.
-  The ball falls 2 and rolls 6 right. It's afloat in B.
-
-  Maze 1 of 2: Paddling Pool
-  ███████████████████████████OUT███
-  ███~C~~~~~~~~~~~~~~~~███/// B ███
-  ███~~~~~~~~~~~~~~~~~~███      ███
-  ████████████████████████      ███
-  ███ A       ████████████      ███
-  ███\\\\\\   ████████████      ███
-  █████████            [1](o)   ███
-  █████████\\\\\\\\\\\\\\\~~~~~~███
-  ████████████████████████~~~~~~███
-  ████████████████████████~~~~~~███
-  ████████████████████████~~~~~~███
-  █████████████████████████████████
-  Water  A 0/8   B 8/19   C 12/12
-  Gates  1 closed
-  Pumps  C to B
-  Moves  2, par 3
-  Gate 1 closes. No water moves.
-  The ball doesn't move. It's afloat in B.
-
-  Maze 1 of 2: Paddling Pool
-  ███████████████████████████(o)███
-  ███ C                ███///~^~███
-  ███__________________███~>~~^~███
-  ████████████████████████~^~~B~███
-  ███ A       ████████████~^~~~~███
-  ███\\\\\\   ████████████~^~~~~███
-  █████████            [1]~^~~~~███
-  █████████\\\\\\\\\\\\\\\~~~~~~███
-  ████████████████████████~~~~~~███
-  ████████████████████████~~~~~~███
-  ████████████████████████~~~~~~███
-  █████████████████████████████████
-  Water  A 0/8   B 19/19   C 1/12
-  Gates  1 closed
-  Pumps  C to B
-  Moves  3, par 3
-  The pump runs. B gains 11 and C loses 11.
-  The ball rises 6 and rolls 1 right. It's out.
-  The ball is free in 3 moves, right on par! Type 'next' to go on.
-  > 1  Paddling Pool      par  3   3 moves, right on par
-    2  Old Friend         par  3
-  The mazes go from 1 to 2.
-
-  Maze 2 of 2: Old Friend
-  ███████████████████████████████████████OUT███
-  ███~C~~~~~~~~~~~~~~~~~~~~~~~~~██████/// B ███
-  ███~~~~~~~~~~~~~~~~~~~~~~~~~~~███///      ███
-  ██████████████████████████████///         ███
-  ███~A~(o)~~~~~~███████████████            ███
-  ███\\\\\\~~~~~~███████████████            ███
-  █████████~~~~~~~~~~~~~~~~~~[1]            ███
-  █████████\\\\\\\\\\\\\\\\\\\\\            ███
-  ██████████████████████████████            ███
-  ██████████████████████████████            ███
-  █████████████████████████████████████████████
-  Water  A 12/12   B 0/30   C 18/18
-  Gates  1 closed
-  Pumps  C to B
-  Moves  0, par 3
-  This is the last maze. Type 'mazes' to see them all.
-  Mind the wet floor.
-
-  `
+const two_mazes_played: Str = embed "transcripts/two-mazes.txt"
+const left_ajar_played: Str = embed "transcripts/left-ajar.txt"
+const level_pools_begun: Str = embed "transcripts/level-pools-begun.txt"
+const level_pools_shut: Str = embed "transcripts/level-pools-shut.txt"
 
 test "--file plays a file's mazes, with every command as usual" with scenarios {
   with_game(() => {
     typed = "hint,1,1,cb,mazes,maze 3,next,next,quit"
     ran = run_with([samples.paddling_pool, samples.old_friend], "--file mazes.txt", typed)
     expect ran.exit_code == 0 and ran.stderr == ""
-    expect ran.stdout.replace("`", "'") == two_mazes_played
+    expect ran.stdout == two_mazes_played
   })
 }
 
@@ -715,169 +587,28 @@ test "a maze whose water would run at the start is refused, and isn't played" wi
   })
 }
 
-// This has apostrophes in place of backticks too.
-const left_ajar_played = `
-  Maze 1 of 1: Left Ajar
-  ███████████████████████████████████████OUT████████████
-  ███~C~~~~~~~~~~~~~~~~~~~~~~~~~██████/// B ████████████
-  ███~~~~~~~~~~~~~~~~~~~~~~~~~~~███///      ████████████
-  ██████████████████████████████///         :2: D    ███
-  ███~A~(o)~~~~~~███████████████            ███      ███
-  ███\\\\\\~~~~~~███████████████            ███      ███
-  █████████~~~~~~~~~[1] E    :3:            ███      ███
-  █████████\\\\\\\\\\\\\\\\\\\\\            ███      ███
-  ██████████████████████████████            ███      ███
-  ██████████████████████████████____________███      ███
-  ██████████████████████████████████████████████████████
-  Water  A 9/9   B 3/30   C 18/18   D 0/14   E 0/2
-  Gates  1 closed   2 open   3 open
-  Pumps  C to B
-  Moves  0, par 4
-  There's no move to take back.
-  That gate is already open.
-  Try 'open 1'. The ball can be out in 4 moves.
-
-  Maze 1 of 1: Left Ajar
-  ███████████████████████████████████████OUT████████████
-  ███~C~~~~~~~~~~~~~~~~~~~~~~~~~██████/// B ████████████
-  ███~~~~~~~~~~~~~~~~~~~~~~~~~~~███///      ████████████
-  ██████████████████████████████///         :2: D    ███
-  ███ A  >  v    ███████████████            ███      ███
-  ███\\\\\\ v    ███████████████            ███      ███
-  █████████ >  >  > :1: E  > :3:(o)         ███      ███
-  █████████\\\\\\\\\\\\\\\\\\\\\~~~~~~~~~~~~███      ███
-  ██████████████████████████████~~~~~~~~~~~~███      ███
-  ██████████████████████████████~~~~~~~~~~~~███      ███
-  ██████████████████████████████████████████████████████
-  Water  A 0/9   B 12/30   C 18/18   D 0/14   E 0/2
-  Gates  1 open   2 open   3 open
-  Pumps  C to B
-  Moves  1, par 4
-  Gate 1 opens. A loses 9 and B gains 9.
-  The ball falls 2 and rolls 8 right. It's afloat in B.
-
-  Maze 1 of 1: Left Ajar
-  ███████████████████████████████████████OUT████████████
-  ███~C~~~~~~~~~~~~~~~~~~~~~~~~~██████/// B ████████████
-  ███~~~~~~~~~~~~~~~~~~~~~~~~~~~███///      ████████████
-  ██████████████████████████████///         :2: D    ███
-  ███ A          ███████████████            ███      ███
-  ███\\\\\\      ███████████████            ███      ███
-  █████████         :1: E    [3](o)         ███      ███
-  █████████\\\\\\\\\\\\\\\\\\\\\~~~~~~~~~~~~███      ███
-  ██████████████████████████████~~~~~~~~~~~~███      ███
-  ██████████████████████████████~~~~~~~~~~~~███      ███
-  ██████████████████████████████████████████████████████
-  Water  A 0/9   B 12/30   C 18/18   D 0/14   E 0/2
-  Gates  1 open   2 open   3 closed
-  Pumps  C to B
-  Moves  2, par 4
-  Gate 3 closes. No water moves.
-  The ball doesn't move. It's afloat in B.
-
-  Maze 1 of 1: Left Ajar
-  ███████████████████████████████████████OUT████████████
-  ███~C~~~~~~~~~~~~~~~~~~~~~~~~~██████/// B ████████████
-  ███~~~~~~~~~~~~~~~~~~~~~~~~~~~███///      ████████████
-  ██████████████████████████████///         [2] D    ███
-  ███ A          ███████████████            ███      ███
-  ███\\\\\\      ███████████████            ███      ███
-  █████████         :1: E    [3](o)         ███      ███
-  █████████\\\\\\\\\\\\\\\\\\\\\~~~~~~~~~~~~███      ███
-  ██████████████████████████████~~~~~~~~~~~~███      ███
-  ██████████████████████████████~~~~~~~~~~~~███      ███
-  ██████████████████████████████████████████████████████
-  Water  A 0/9   B 12/30   C 18/18   D 0/14   E 0/2
-  Gates  1 open   2 closed   3 closed
-  Pumps  C to B
-  Moves  3, par 4
-  Gate 2 closes. No water moves.
-  The ball doesn't move. It's afloat in B.
-
-  Maze 1 of 1: Left Ajar
-  ███████████████████████████████████████(o)████████████
-  ███ C                         ██████///~^~████████████
-  ███                           ███///~>~~^~████████████
-  ██████████████████████████████///~>~~^~~B~[2] D    ███
-  ███ A          ███████████████~>~~^~~~~~~~███      ███
-  ███\\\\\\      ███████████████~^~~~~~~~~~~███      ███
-  █████████         :1: E    [3]~^~~~~~~~~~~███      ███
-  █████████\\\\\\\\\\\\\\\\\\\\\~~~~~~~~~~~~███      ███
-  ██████████████████████████████~~~~~~~~~~~~███      ███
-  ██████████████████████████████~~~~~~~~~~~~███      ███
-  ██████████████████████████████████████████████████████
-  Water  A 0/9   B 30/30   C 0/18   D 0/14   E 0/2
-  Gates  1 open   2 closed   3 closed
-  Pumps  C to B
-  Moves  4, par 4
-  The pump runs. B gains 18 and C loses 18.
-  The ball rises 6 and rolls 3 right. It's out.
-  The ball is free in 4 moves, right on par! You've solved every maze.
-  `
-
 test "gates that begin open are shown open, cost no move, and shut like any other" with scenarios {
   with_game(() => {
     ran = run_with([samples.left_ajar], "--file mazes.txt", "undo,open 2,hint,1,close 3,2,cb")
     expect ran.exit_code == 0 and ran.stderr == ""
-    expect ran.stdout.replace("`", "'")
-      == "{pages.welcome}\n\n{left_ajar_played}\n".replace("`", "'")
+    expect ran.stdout == left_ajar_played
   })
 }
-
-const level_pools_begun = `
-  Maze 1 of 1: Level Pools
-  ████████████████████████████████████████████████OUT███
-  ████████████~C~~~~~~~~~~~~~~~~~~~~~~~~~██████/// B ███
-  ████████████~~~~~~~~~~~~~~~~~~~~~~~~~~~███///      ███
-  ███████████████████████████████████████///         ███
-  ███~D~~~~:2:~A~(o)~~~~~~███████████████            ███
-  ████████████\\\\\\~~~~~~███████████████            ███
-  ██████████████████~~~~~~~~~~~~~~~~~~[1]            ███
-  ██████████████████\\\\\\\\\\\\\\\\\\\\\            ███
-  ███████████████████████████████████████            ███
-  ███████████████████████████████████████            ███
-  ██████████████████████████████████████████████████████
-  Water  A 12/12   B 0/30   C 18/18   D 2/2
-  Gates  1 closed   2 open
-  Pumps  C to B
-  Moves  0, par 3
-  `
-
-const level_pools_shut = `
-  Maze 1 of 1: Level Pools
-  ████████████████████████████████████████████████OUT███
-  ████████████~C~~~~~~~~~~~~~~~~~~~~~~~~~██████/// B ███
-  ████████████~~~~~~~~~~~~~~~~~~~~~~~~~~~███///      ███
-  ███████████████████████████████████████///         ███
-  ███~D~~~~[2]~A~(o)~~~~~~███████████████            ███
-  ████████████\\\\\\~~~~~~███████████████            ███
-  ██████████████████~~~~~~~~~~~~~~~~~~[1]            ███
-  ██████████████████\\\\\\\\\\\\\\\\\\\\\            ███
-  ███████████████████████████████████████            ███
-  ███████████████████████████████████████            ███
-  ██████████████████████████████████████████████████████
-  Water  A 12/12   B 0/30   C 18/18   D 2/2
-  Gates  1 closed   2 closed
-  Pumps  C to B
-  Moves  1, par 3
-  Gate 2 closes. No water moves.
-  The ball doesn't move. It's under water in A.
-  `
 
 test "undo, restart and going to the maze again each bring a gate back open" with scenarios {
   with_game(() => {
     screens = [
-      pages.welcome,
+      "{pages.welcome}\n",
       level_pools_begun,
       level_pools_shut,
-      "{level_pools_begun}\nYou take back a move.",
+      "{level_pools_begun}You take back a move.\n",
       level_pools_shut,
       level_pools_begun,
       level_pools_shut,
       level_pools_begun,
     ]
     expect run_with([samples.level_pools], "--file mazes.txt", "2,undo,close 2,restart,2,maze 1")
-      == CommandResult { stdout: screens.join("\n\n") + "\n" }
+      == CommandResult { stdout: screens.join("\n") }
   })
 }
 
