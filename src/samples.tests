@@ -188,3 +188,12 @@ pub fn sketch_of(picture: Str, pumps: Str = "") -> Sketch {
   pumps_line = if pumps.is_empty() { "" } else { "pumps: {pumps}" }
   maze_file.mazes_in("name: Sample\n{pumps_line}\n{picture}")[0]
 }
+
+// Left Ajar's picture, under another name and other lines.
+pub fn ajar_as(name: Str, lines: [Str]) -> Text {
+  "name: {name}\n{lines.join("\n")}\n{left_ajar.lines()[4..].join("\n")}"
+}
+
+pub const ajar_water_and_pumps = "water: A 9, B 3, C 18\npumps: C to B"
+
+pub fn overflow() -> Text { ajar_as("Overflow", [ajar_water_and_pumps, "open: 2"]) }
