@@ -1,10 +1,7 @@
 import ./ball { State }
 import ./draw
-import ./maze { Maze, Pump, Spot }
-import ./pages
+import ./maze { Spot }
 import ./samples
-import ./tour
-import ./water
 
 test "every maze passes the check" {
   set_time_limit(120s)
@@ -76,141 +73,4 @@ test "two chambers touch only at a gate, which joins just those two" {
       }
     }
   }
-}
-
-// What follows is a slow model of the water's rule. It works from the squares, in exact fractions.
-data Fraction { top: Int, bottom: Int }
-
-fn Fraction.is_below(self, other: Fraction) -> Bool { @top * other.bottom < other.top * @bottom }
-
-// The height of a chamber's surface in rows, or none if it can't hold that much.
-fn surface(walls: Maze, chamber: Size, buckets: Int) -> Fraction? {
-  var left = buckets
-  for rows_below, row in walls.tiles.reversed() {
-    width = row.count(tile => tile == :room(chamber))
-    if width > 0 and left <= width {
-      return Fraction { top: rows_below * width + left, bottom: width }
-    }
-
-    left -= width
-  }
-
-  none
-}
-
-// The chambers that a bucket at this height can get to, beginning in the last chamber of `route`.
-fn places(
-  walls: Maze,
-  is_open: [Bool],
-  pools: [Int],
-  height: Fraction,
-  route: [Size],
-) -> List<Size> {
-  here = route[route.size - 1]
-  var found: List<Size> = [here]
-  for number, gate in walls.gates {
-    there = if gate.first == here { gate.second } else { gate.first }
-    if not is_open[number] or (gate.first != here and gate.second != here) or route.has(there) {
-      continue
-    }
-
-    sill = Fraction {
-      top: walls.tiles.size - gate.spot.row - if gate.kind is :door { 1 } else { 0 },
-      bottom: 1,
-    }
-
-    has_room_below_sill =
-      surface(walls, here, pools[here] + 1) is some(next) and not sill.is_below(next)
-    if sill.is_below(height) and not has_room_below_sill {
-      found.extend(places(walls, is_open, pools, height, route + [there]))
-    }
-  }
-
-  found
-}
-
-data Run { from: Size, to: Size, height: Fraction, landing: Fraction }
-
-// Every way in which a bucket can get lower.
-fn runs(walls: Maze, is_open: [Bool], pools: [Int]) -> List<Run> {
-  var found = List<Run>()
-  for from in 0..pools.size {
-    height = surface(walls, from, pools[from]) else panic("the water fits")
-    for to in places(walls, is_open, pools, height, [from]) {
-      landing = surface(walls, to, pools[to] + 1) else continue
-      if pools[from] > 0 and landing.is_below(height) {
-        found.push(Run { from, to, height, landing })
-      }
-    }
-  }
-
-  found
-}
-
-// The model may only choose between chambers in a way that the player has been told of.
-fn choose(chambers: [Size]) -> Size {
-  first = chambers.min() else panic("some chamber is the highest, and some place the lowest")
-  expect chambers.all(chamber => chamber == first) or pages.rules.contains("first letter")
-  first
-}
-
-fn model_settle(walls: Maze, is_open: [Bool], start: [Int]) -> List<Int> {
-  var pools = copy start
-  loop {
-    possible = runs(walls, is_open, pools)
-    if possible.is_empty() { return pools }
-
-    highest = possible.filter(run => not possible.any(other => run.height.is_below(other.height)))
-    from = choose(highest.map(run => run.from))
-    ways = highest.filter(run => run.from == from)
-    lowest = ways.filter(run => not ways.any(other => other.landing.is_below(run.landing)))
-    to = choose(lowest.map(run => run.to))
-    pools[from] -= 1
-    pools[to] += 1
-  }
-}
-
-test "water settles as the model says, in every maze" (
-  amounts: [u8; 5],
-  gates: [Bool; 4],
-  choice: u8,
-) {
-  design = all[Int(choice) % all.size]
-  walls = design.sketch.maze
-  is_open = gates[..walls.gates.size]
-  start = List.filled_by(
-    walls.chambers.size,
-    at => Int(amounts[at]) % (walls.chambers[at].capacity() + 1),
-  )
-
-  var pools = copy start
-  water.settle(walls, is_open, edit pools)
-  expect pools == model_settle(walls, is_open, start)
-  expect water.is_still(walls, is_open, start) == runs(walls, is_open, start).is_empty()
-}
-
-// The pump as README.md gives it, with no limit on how many buckets it moves.
-fn model_pump(walls: Maze, is_open: [Bool], pump: Pump, start: [Int]) -> List<Int> {
-  var pools = copy start
-  while pools[pump.from] > 0 and surface(walls, pump.to, pools[pump.to] + 1) is not none {
-    var lifted = copy pools
-    lifted[pump.from] -= 1
-    lifted[pump.to] += 1
-    next = model_settle(walls, is_open, lifted)
-    if next == pools { break }
-    pools = next
-  }
-
-  pools
-}
-
-test "after any move, the water is where the model says" {
-  set_time_limit(120s)
-  tour.for_every_turn(turn => {
-    after = turn.move.state
-    expect after.water == match turn.action {
-      :open(_) | :close(_) => model_settle(turn.maze, after.is_open, turn.before.water)
-      :pump(pump) => model_pump(turn.maze, after.is_open, pump, turn.before.water)
-    }
-  })
 }

@@ -1,4 +1,7 @@
+import ./designs
 import ./picture
+import ./tour
+import ./water_model
 
 // Every picture needs a ball and a way out, but the water takes no notice of either.
 fn settle_in(text: Str, is_open: [Bool], start: [Int]) -> List<Int> {
@@ -111,4 +114,33 @@ const two_tanks = `
 test "the highest water runs first, and the first letter in a tie" {
   expect settle_in(two_tanks, [true, true], [4, 1, 2]) == [5, 1, 1]
   expect settle_in(two_tanks, [true, true], [4, 1, 1]) == [5, 0, 1]
+}
+
+test "water settles as the model says, in every maze" (
+  amounts: [u8; 5],
+  gates: [Bool; 4],
+  choice: u8,
+) {
+  walls = designs.all[Int(choice) % designs.all.size].sketch.maze
+  is_open = gates[..walls.gates.size]
+  start = List.filled_by(
+    walls.chambers.size,
+    at => Int(amounts[at]) % (walls.chambers[at].capacity() + 1),
+  )
+
+  var pools = copy start
+  settle(walls, is_open, edit pools)
+  expect pools == water_model.settle(walls, is_open, start)
+  expect is_still(walls, is_open, start) == water_model.is_still(walls, is_open, start)
+}
+
+test "after any move, the water is where the model says" {
+  set_time_limit(120s)
+  tour.for_every_turn(turn => {
+    after = turn.move.state
+    expect after.water == match turn.action {
+      :open(_) | :close(_) => water_model.settle(turn.maze, after.is_open, turn.before.water)
+      :pump(pump) => water_model.run_pump(turn.maze, after.is_open, pump, turn.before.water)
+    }
+  })
 }
