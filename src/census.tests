@@ -1,34 +1,10 @@
 import ./maze_file { Sketch }
 import ./puzzle
-import ./samples
+import ./samples { dip_picture }
 import ./search
 
-const paddling_pool = `
-  #########*#
-  #C     #/B#
-  #      #  #
-  ########  #
-  #Ao ####  #
-  #\\ ####  #
-  ###    1  #
-  ###\\\\\  #
-  ########  #
-  ########  #
-  ########  #
-  ###########
-  `
-
-const dip = `
-  ######*########
-  #oA###C#D     #
-  #1####2########
-  # B    ########
-  #\\\\\ ########
-  ###############
-  `
-
 test "counts the start, the wins and the lost positions, up to the limit and no further" {
-  sketch = Sketch { ..samples.sketch_of(paddling_pool, "C to B"), water: [8, 0, 12] }
+  sketch = maze_file.mazes_in(samples.paddling_pool)[0]
   start = puzzle.starting_state(sketch)
   expect Census.of(sketch.maze, start, each(9, 10)) == Census { positions: 9, lost: 5 }
   expect Census.of(sketch.maze, start, each(0..9)) is none
@@ -53,7 +29,7 @@ fn model_positions(walls: Maze, start: State) -> List<State> {
 test "the positions are those of a slow model, and a lost one is one that has no hint" {
   pumps = each("", "D to B", "D to B, B to D, A to C", "D to A, B to C", "B to D, D to C")
   buckets = [2, each(0, 3, 7), each(0, 1), each(0, 3, 6)]
-  sketch = Sketch { ..samples.sketch_of(dip, pumps), water: buckets }
+  sketch = Sketch { ..samples.sketch_of(dip_picture, pumps), water: buckets }
   walls = sketch.maze
   start = puzzle.starting_state(sketch)
   states = model_positions(walls, start)

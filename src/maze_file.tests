@@ -1,17 +1,4 @@
-import ./samples
-
-const pool = `
-  name: Pool
-  tip: Mind: it's wet.
-  water: C 2, A 3
-  pumps: C to B, B to A
-  ######*#
-  #A o#/B#
-  #\  1  #
-  ######2#
-  ####C  #
-  ########
-  `
+import ./samples { picture_of, pool }
 
 fn mistake_in(file: [u8]) -> Text {
   _ = mazes_in(file) catch e { return e.message() }
@@ -24,7 +11,7 @@ fn mistake_with(before: Str, after: Str) -> Text {
 }
 
 test "reads a maze's name, tip, water, pumps and picture" {
-  drawn = pool.lines()[4..].join("\n")
+  drawn = picture_of(pool)
   expect mazes_in(pool) == [
     Sketch {
       name: "Pool",
@@ -41,10 +28,10 @@ test "reads a maze's name, tip, water, pumps and picture" {
 }
 
 test "the lines after the name are optional, and can be in any order" {
-  rows = pool.lines()
-  expect mazes_in(([rows[0], rows[3], rows[2], rows[1]] + rows[4..]).join("\n")) == mazes_in(pool)
+  [name, tip, water, pumps, ..] = pool.lines() else panic("the pool has all four lines")
+  expect mazes_in("{name}\n{pumps}\n{water}\n{tip}\n{picture_of(pool)}") == mazes_in(pool)
 
-  bare = mazes_in(([rows[0]] + rows[4..]).join("\n"))[0]
+  bare = mazes_in("{name}\n{picture_of(pool)}")[0]
   expect bare.tip is none and bare.water == [0, 0, 0] and bare.maze.pumps.is_empty()
 }
 
@@ -268,7 +255,7 @@ fn without_skips(drawn: Str, series: Str) -> Text {
 }
 
 test "whichever square is changed, a skip is reported just when no square is wrong" {
-  drawn = pool.lines()[4..].join("\n").replace("B", each("B", "F")).replace("1", each("1", "5"))
+  drawn = picture_of(pool).replace("B", each("B", "F")).replace("1", each("1", "5"))
   mark = each("A", "D", "F", "Z", "1", "3", "5", "9", "o", "#", "*", " ")
   for at, square in drawn.bytes {
     if square == '\n' { continue }

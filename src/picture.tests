@@ -1,15 +1,10 @@
-const small = `
-  ######*#
-  #A o#/B#
-  #\  1  #
-  ######2#
-  ####C  #
-  ########
-  `
+import ./samples
+
+fn pool() -> Layout { read_layout(samples.picture_of(samples.pool)) }
 
 test "reads the squares, the gates and the ball" {
-  found = read_layout(small).maze
-  expect read_layout(small).ball == Spot { row: 1, column: 3 }
+  found = pool().maze
+  expect pool().ball == Spot { row: 1, column: 3 }
   expect found.tiles[2]
     == [:wall, :slope(:left), :room(0), :room(0), :gate(0), :room(1), :room(1), :wall]
   expect found.tile(Spot { row: 1, column: 5 }) == :slope(:right)
@@ -22,7 +17,7 @@ test "reads the squares, the gates and the ball" {
 }
 
 test "a bucket raises a narrow row more than a wide one" {
-  expect read_layout(small).maze.chambers[0].levels
+  expect pool().maze.chambers[0].levels
     == [3_000_000, 3_500_000, 4_000_000, 4_333_333, 4_666_666, 5_000_000]
 }
 

@@ -1,14 +1,5 @@
 import ./maze { Pump }
-import ./samples
-
-const dip = `
-  ######*########
-  #oA###C#D     #
-  #1####2########
-  # B    ########
-  #\\\\\ ########
-  ###############
-  `
+import ./samples { dip_picture }
 
 const only_up = `
   #*#
@@ -40,7 +31,7 @@ fn check(drawn: Str, buckets: [Int], pumps: Str) -> Puzzle {
 }
 
 test "a maze that takes a fall and a rise passes" {
-  found = check(dip, [2, 0, 1, 6], "D to B")
+  found = check(dip_picture, [2, 0, 1, 6], "D to B")
   expect found.par == 4
   expect found.route == [:open(0), :close(0), :pump(Pump { from: 3, to: 1 }), :open(1)]
 }
@@ -51,9 +42,9 @@ test "a maze is refused if the ball can get out without a fall, or without a ris
 }
 
 test "a maze is refused if its ball isn't at rest under water, or it has no way out" {
-  expect check(dip, [1, 0, 1, 6], "D to B") fails Flaw.ball_not_submerged
+  expect check(dip_picture, [1, 0, 1, 6], "D to B") fails Flaw.ball_not_submerged
   expect check(adrift, [2], "") fails Flaw.ball_not_trapped
-  expect check(dip, [2, 0, 1, 6], "") fails Flaw.no_escape
+  expect check(dip_picture, [2, 0, 1, 6], "") fails Flaw.no_escape
 }
 
 fn begin(drawn: Str, buckets: [Int], is_open: [Bool]) -> State {
@@ -77,7 +68,7 @@ test "a gate can begin open between pools that are dry, level or a bucket apart"
 test "a maze is refused if its water would run through a gate that begins open" {
   expect begin(locks, [4, 2, 0], [false, true]) fails Flaw.water_not_settled
   expect begin(locks, [4, 1, 3], [false, true]) fails Flaw.water_not_settled
-  expect begin(dip, [2, 0, 1, 6], [false, true]) fails Flaw.water_not_settled
+  expect begin(dip_picture, [2, 0, 1, 6], [false, true]) fails Flaw.water_not_settled
 }
 
 test "water that's at rest at each gate alone is refused if it would run through both" {

@@ -1,66 +1,37 @@
-// Mazes that several tests use, each as it would be written in a file.
+// Mazes that several tests use. Each is a whole maze file, unless its name ends in `_picture`.
+import ./designs
 import ./maze_file { Sketch }
 
 pub const shipped: [u8] = embed "../mazes/three-more.txt"
+
+// The ball has to drop into B and roll to the right before it can rise. A holds 2 buckets, B holds
+// 7, C holds 1 and D holds 6.
+pub const dip_picture = `
+  ######*########
+  #oA###C#D     #
+  #1####2########
+  # B    ########
+  #\\\\\ ########
+  ###############
+  `
+
+pub const pool = `
+  name: Pool
+  tip: Mind: it's wet.
+  water: C 2, A 3
+  pumps: C to B, B to A
+  ######*#
+  #A o#/B#
+  #\  1  #
+  ######2#
+  ####C  #
+  ########
+  `
 
 pub const paddling_pool = `
   name: Paddling Pool
   tip: Keep the water on the ball's side.
   water: A 8, C 12
-  pumps: C to B
-  #########*#
-  #C     #/B#
-  #      #  #
-  ########  #
-  #Ao ####  #
-  #\\ ####  #
-  ###    1  #
-  ###\\\\\  #
-  ########  #
-  ########  #
-  ########  #
-  ###########
-  `
-
-pub const old_friend = `
-  name: Old Friend
-  water: A 12, C 18
-  pumps: C to B
-  #############*#
-  #C        ##/B#
-  #         #/  #
-  ##########/   #
-  #Ao  #####    #
-  #\\  #####    #
-  ###      1    #
-  ###\\\\\\\    #
-  ##########    #
-  ##########    #
-  ###############
-  `
-
-pub const flume_again = `
-  name: Flume Again
-  pumps: A to D, C to E
-  water: A 17, E 8
-  ##*###################
-  ##E\####/Ao \#####  D#
-  ##  \###     #####   #
-  ##   \##     #####   #
-  ##\  /##\   /#####   #
-  ###\ ####\ /######\ /#
-  ####4#####1########2##
-  #### \\###  ////// B##
-  ####   \##\         ##
-  ####C   \##\\      /##
-  #####     3       /###
-  #####   //////////####
-  ######################
-  `
-
-pub const too_little = `
-  name: Too Little
-  water: A 8, C 10
   pumps: C to B
   #########*#
   #C     #/B#
@@ -180,20 +151,35 @@ pub const teaspoon = `
   ####################
   `
 
+pub const ajar_water_and_pumps = "water: A 9, B 3, C 18\npumps: C to B"
+
+// These borrow another maze's picture.
+pub const overflow: Str = ajar_as("Overflow", [ajar_water_and_pumps, "open: 2"])
+
+pub const too_little: Str =
+  variant_of(paddling_pool, "Too Little", ["water: A 8, C 10", "pumps: C to B"])
+
+pub const old_friend: Str = variant_of(designs.file_named("shallow-end.txt"), "Old Friend", [
+  "water: A 12, C 18", "pumps: C to B",
+])
+
+pub const flume_again: Str = variant_of(designs.file_named("flume.txt"), "Flume Again", [
+  "pumps: A to D, C to E",
+  "water: A 17, E 8",
+])
+
 // The picture in a file of one maze. Every other line has a colon.
 pub fn picture_of(file: Str) -> Text { file.lines().filter(line => not line.has(':')).join("\n") }
+
+// A file with the picture of `original`, under another name and other lines.
+fn variant_of(original: Str, name: Str, lines: [Str]) -> Text {
+  "name: {name}\n{lines.join("\n")}\n{picture_of(original)}"
+}
+
+pub fn ajar_as(name: Str, lines: [Str]) -> Text { variant_of(left_ajar, name, lines) }
 
 // A dry maze with this picture, and any pumps as they'd be written in a file.
 pub fn sketch_of(picture: Str, pumps: Str = "") -> Sketch {
   pumps_line = if pumps.is_empty() { "" } else { "pumps: {pumps}" }
   maze_file.mazes_in("name: Sample\n{pumps_line}\n{picture}")[0]
 }
-
-// Left Ajar's picture, under another name and other lines.
-pub fn ajar_as(name: Str, lines: [Str]) -> Text {
-  "name: {name}\n{lines.join("\n")}\n{left_ajar.lines()[4..].join("\n")}"
-}
-
-pub const ajar_water_and_pumps = "water: A 9, B 3, C 18\npumps: C to B"
-
-pub fn overflow() -> Text { ajar_as("Overflow", [ajar_water_and_pumps, "open: 2"]) }

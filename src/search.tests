@@ -1,23 +1,12 @@
 import ./maze { Pump }
-import ./samples
-
-// The ball has to drop into B and roll to the right before it can rise. A holds 2 buckets, B holds
-// 7, C holds 1 and D holds 6.
-const dip = `
-  ######*########
-  #oA###C#D     #
-  #1####2########
-  # B    ########
-  #\\\\\ ########
-  ###############
-  `
+import ./samples { dip_picture }
 
 fn start(buckets: [Int]) -> State {
-  State { ball: samples.sketch_of(dip).ball, water: buckets, is_open: [false, false] }
+  State { ball: samples.sketch_of(dip_picture).ball, water: buckets, is_open: [false, false] }
 }
 
 test "finds the escape, and none where there's too little water or a fall is banned" {
-  walls = samples.sketch_of(dip, "D to B").maze
+  walls = samples.sketch_of(dip_picture, "D to B").maze
   expect shortest_escape(walls, start([2, 0, 1, 6]))
     == [:open(0), :close(0), :pump(Pump { from: 3, to: 1 }), :open(1)]
   expect shortest_escape(walls, start([2, 0, 1, 3])) is none
@@ -35,7 +24,7 @@ fn escapes_within(walls: Maze, state: State, limit: Int) -> Bool {
 
 test "the escape works, and no shorter one does" {
   pumps = each("D to B", "D to B, B to D, A to C", "D to A, B to C", "B to D, D to C")
-  walls = samples.sketch_of(dip, pumps).maze
+  walls = samples.sketch_of(dip_picture, pumps).maze
   first = start([2, each(0..=7), each(0, 1), each(0, 3, 6)])
   actions = shortest_escape(walls, first) else {
     expect not escapes_within(walls, first, 6)
@@ -73,7 +62,7 @@ test "in a tie, the first move that differs decides: gates by number, then pumps
     "D to C, D to B, A to B",
     "A to B, B to D, D to B, D to C",
   )
-  walls = samples.sketch_of(dip, pumps).maze
+  walls = samples.sketch_of(dip_picture, pumps).maze
   first = start([2, each(0..=7), each(0, 1), each(0, 3, 6)])
   banned = each<Direction?>(none, :up, :down)
   actions = shortest_escape(walls, first, banned) else return

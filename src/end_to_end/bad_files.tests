@@ -30,7 +30,7 @@ test "a badly written open line is reported by its number" with scenarios {
   with_game(() => {
     arguments = "{each("--check", "--file")} mazes.txt"
     absent = ajar_as("No Such Gate", [ajar_water_and_pumps, "open: 2, 4"])
-    expect complaint(run_with(["{overflow()}\n{absent}"], arguments))
+    expect complaint(run_with(["{overflow}\n{absent}"], arguments))
       == "beachball: mazes.txt: line 19: this maze has no gate 4\n"
 
     twice = ajar_as("Twice", ["open: 3, 2, 3", ajar_water_and_pumps])

@@ -23,7 +23,7 @@ test "--check works from the gates that begin open" with scenarios {
     all_shut = ajar_as("All Shut", [ajar_water_and_pumps])
     head_start = ajar_as("Head Start", ["open: 3", ajar_water_and_pumps])
     ran = run_with(
-      [all_shut, overflow(), head_start, samples.left_ajar, samples.level_pools],
+      [all_shut, overflow, head_start, samples.left_ajar, samples.level_pools],
       "--check mazes.txt",
     )
     expect ran == CommandResult {
@@ -38,7 +38,7 @@ test "--check works from the gates that begin open" with scenarios {
     }
 
     too_little = ajar_as("Too Little", ["water: A 9, C 18", "pumps: C to B", "open: 2, 3"])
-    expect run_with([too_little, overflow()], "--check mazes.txt") == CommandResult {
+    expect run_with([too_little, overflow], "--check mazes.txt") == CommandResult {
       exit_code: 1,
       stdout: """
         1 Too Little: refused, no way out
