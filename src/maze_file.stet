@@ -4,7 +4,7 @@ import ./command
 import ./lines { Line }
 import ./maze { Maze, Pump, Spot, chamber_name, gate_name }
 import ./picture { Fault, Layout, PictureError }
-import ./water { has_room_for }
+import ./water { all_water_fits }
 
 const max_mazes = 50
 const max_columns = 26
@@ -21,7 +21,7 @@ pub data Sketch {
   ball: Spot,
   water: List<Int>,
   is_open: List<Bool>,
-} where has_room_for(maze, water) and is_open.size == maze.gates.size
+} where all_water_fits(maze, water) and is_open.size == maze.gates.size
 
 // Lines and columns count from 1.
 pub type Mistake =

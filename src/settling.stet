@@ -25,7 +25,7 @@ spec fn landing(maze: Maze, water: [Int], chamber: Int) -> Int {
   }
 }
 
-pub spec fn has_room(maze: Maze, water: [Int], chamber: Int) -> Bool {
+pub spec fn can_take_bucket(maze: Maze, water: [Int], chamber: Int) -> Bool {
   maze.chambers.get(chamber) is some(found)
     and water.get(chamber) is some(buckets)
     and buckets + 1 < found.levels.size
@@ -52,7 +52,7 @@ spec fn can_cross(
     is_open.get(number) == true
       and (gate.first == near and gate.second == far or gate.second == near and gate.first == far)
       and gate.sill < surface(maze, water, from)
-      and (surface(maze, water, near) >= gate.sill or not has_room(maze, water, near))
+      and (surface(maze, water, near) >= gate.sill or not can_take_bucket(maze, water, near))
   }
 }
 
@@ -85,7 +85,7 @@ spec fn can_run(maze: Maze, is_open: [Bool], water: [Int], from: Int, to: Int) -
   from != to
     and 0 <= from < water.size
     and water[from] > 0
-    and has_room(maze, water, to)
+    and can_take_bucket(maze, water, to)
     and landing(maze, water, to) < surface(maze, water, from)
     and can_reach(maze, is_open, water, from, to)
 }
@@ -157,7 +157,7 @@ pub proof fn is_level_at_each_gate(
 
   require gate.first == from and gate.second == to or gate.second == from and gate.first == to
   require from != to, water.get(from) is some(buckets) and buckets > 0
-  require surface(maze, water, from) > gate.sill, has_room(maze, water, to)
+  require surface(maze, water, from) > gate.sill, can_take_bucket(maze, water, to)
 
   claim landing(maze, water, to) >= surface(maze, water, from)
 
@@ -235,5 +235,5 @@ pub spec fn pumped(maze: Maze, is_open: [Bool], pump: Pump, water: [Int], limit:
 }
 
 pub spec fn can_pump(maze: Maze, pump: Pump, water: [Int]) -> Bool {
-  water.get(pump.from) is some(buckets) and buckets > 0 and has_room(maze, water, pump.to)
+  water.get(pump.from) is some(buckets) and buckets > 0 and can_take_bucket(maze, water, pump.to)
 }

@@ -210,7 +210,7 @@ fn reach(maze: Maze, is_open: [Bool], water: [Int], from: Size) -> List<Bool> {
   }
 }
 
-pub fn has_room_for(maze: Maze, water: [Int]) -> Bool {
+pub fn all_water_fits(maze: Maze, water: [Int]) -> Bool {
   claim result == fits(maze.chambers, water)
 
   if water.size != maze.chambers.size { return false }

@@ -35,9 +35,9 @@ test "a bucket stays put if it would end no lower" {
 
 test "water only fits if each chamber has an amount, from none to all that it holds" {
   maze = picture.read_layout(wide_and_narrow).maze
-  expect has_room_for(maze, [each(0, 12), 4])
-  expect not has_room_for(maze, [each(-1, 13), 4])
-  expect not has_room_for(maze, [12])
+  expect all_water_fits(maze, [each(0, 12), 4])
+  expect not all_water_fits(maze, [each(-1, 13), 4])
+  expect not all_water_fits(maze, [12])
 }
 
 const weirs = `

@@ -80,7 +80,7 @@ spec fn leads_on(
 ) -> Bool {
   reached.get(near) != true
     or reached.get(far) == true
-    or surface(maze, water, near) < sill and has_room(maze, water, near)
+    or surface(maze, water, near) < sill and can_take_bucket(maze, water, near)
 }
 
 // Once every gate has been followed, no route leads out of the chambers that have been reached.
