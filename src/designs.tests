@@ -39,17 +39,17 @@ test "each maze is drawn with the walls, slopes, gates and ball of its picture" 
 
 test "a square is under water just when its row and those below it are full" {
   design = all[each(0..all.size)]
-  walls = design.sketch.maze
-  for row, tiles in walls.tiles {
+  maze = design.sketch.maze
+  for row, tiles in maze.tiles {
     for column, tile in tiles {
       :room(chamber) = tile else continue
       spot = Spot { row, column }
-      needed = walls.tiles[row..].sum(line => line.count(other => other == tile))
-      capacity = walls.tiles.sum(line => line.count(other => other == tile))
-      expect walls.chambers[chamber].capacity() == capacity
+      needed = maze.tiles[row..].sum(line => line.count(other => other == tile))
+      capacity = maze.tiles.sum(line => line.count(other => other == tile))
+      expect maze.chambers[chamber].capacity() == capacity
       for buckets in 0..=capacity {
-        state = State { ball: spot, water: List.filled(walls.chambers.size, buckets), is_open: [] }
-        expect ball.is_submerged(walls, state, spot) == (buckets >= needed)
+        state = State { ball: spot, water: List.filled(maze.chambers.size, buckets), is_open: [] }
+        expect ball.is_submerged(maze, state, spot) == (buckets >= needed)
       }
     }
   }
@@ -57,19 +57,19 @@ test "a square is under water just when its row and those below it are full" {
 
 test "two chambers touch only at a gate, which joins just those two" {
   design = all[each(0..all.size)]
-  walls = design.sketch.maze
-  for row, tiles in walls.tiles {
+  maze = design.sketch.maze
+  for row, tiles in maze.tiles {
     for column, tile in tiles {
       spot = Spot { row, column }
       rooms = [(-1, 0), (0, -1), (0, 1), (1, 0)]
-        .map(((rows, columns)) => walls.tile(spot.shifted(rows, columns)))
+        .map(((rows, columns)) => maze.tile(spot.shifted(rows, columns)))
         .filter(other => other is :room(_))
 
       if tile is :room(_) { expect rooms.all(other => other == tile) }
       if tile is :gate(number) {
-        gate = walls.gates[number]
+        gate = maze.gates[number]
         expect gate.spot == spot and rooms == [:room(gate.first), :room(gate.second)]
-        expect (gate.kind is :hatch) == (walls.tile(spot.shifted(1, 0)) is :room(_))
+        expect (gate.kind is :hatch) == (maze.tile(spot.shifted(1, 0)) is :room(_))
       }
     }
   }

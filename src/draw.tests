@@ -12,14 +12,14 @@ const pool = `
   ########
   `
 
-fn walls() -> Maze { samples.sketch_of(pool, "C to B, B to A").maze }
+fn pool_maze() -> Maze { samples.sketch_of(pool, "C to B, B to A").maze }
 
 fn start() -> State {
   State { ball: samples.sketch_of(pool).ball, water: [5, 0, 1], is_open: [false, false] }
 }
 
 test "draws full rows, partly filled rows, closed gates and the ball" {
-  expect draw(walls(), start(), [start().ball]).join("\n") == `
+  expect draw(pool_maze(), start(), [start().ball]).join("\n") == `
     ██████████████████OUT███
     ███(o)___██████/// C ███
     ███~A~~~~██████______███
@@ -31,8 +31,8 @@ test "draws full rows, partly filled rows, closed gates and the ball" {
 }
 
 test "draws an open gate and the ball's path, and moves a letter that's in the way" {
-  move = moves.act(walls(), start(), :open(0))
-  expect draw(walls(), move.state, move.path).join("\n") == `
+  move = moves.act(pool_maze(), start(), :open(0))
+  expect draw(pool_maze(), move.state, move.path).join("\n") == `
     ██████████████████OUT███
     ███ v  A ██████/// C ███
     ███ >  v ██████______███
@@ -44,7 +44,7 @@ test "draws an open gate and the ball's path, and moves a letter that's in the w
 }
 
 test "the gauges give each chamber, gate and pump" {
-  expect gauges(walls(), State { ..start(), is_open: [false, true] })
+  expect gauges(pool_maze(), State { ..start(), is_open: [false, true] })
     == ["Water  A 5/6   B 0/5   C 1/3", "Gates  1 closed   2 open", "Pumps  C to B   B to A"]
 }
 
@@ -68,11 +68,11 @@ test "a gauge may fill all 80 columns, and no more" {
 }
 
 test "color adds nothing but a terminal's codes" {
-  colored = draw(walls(), start(), [start().ball], :colored).join("\n")
+  colored = draw(pool_maze(), start(), [start().ball], :colored).join("\n")
   expect colored.contains("\u{1b}[1;97;41m(o)\u{1b}[0m")
 
   stripped = colored.split('\u{1b}').filter_map(piece => piece.cut('m').1).join("")
-  expect stripped == draw(walls(), start(), [start().ball]).join("\n")
+  expect stripped == draw(pool_maze(), start(), [start().ball]).join("\n")
 }
 
 // Reads a drawing back, as the middle character of each square that has more than wall or water.

@@ -192,13 +192,13 @@ fn levels(area: [Spot], row_count: Int) -> List<Height> {
   levels
 }
 
-fn read_gate(walls: Maze, spot: Spot) -> Gate {
+fn read_gate(maze: Maze, spot: Spot) -> Gate {
   above = spot.shifted(-1, 0)
   sides = (
-    walls.tile(spot.shifted(0, -1)),
-    walls.tile(spot.shifted(0, 1)),
-    walls.tile(above),
-    walls.tile(spot.shifted(1, 0)),
+    maze.tile(spot.shifted(0, -1)),
+    maze.tile(spot.shifted(0, 1)),
+    maze.tile(above),
+    maze.tile(spot.shifted(1, 0)),
   )
 
   match sides {
@@ -207,14 +207,14 @@ fn read_gate(walls: Maze, spot: Spot) -> Gate {
       kind: :door,
       first,
       second,
-      sill: walls.floor_of(spot),
+      sill: maze.floor_of(spot),
     }
     (:wall | :slope(_), :wall | :slope(_), :room(first), :room(second)) if first != second => Gate {
       spot,
       kind: :hatch,
       first,
       second,
-      sill: walls.floor_of(above),
+      sill: maze.floor_of(above),
     }
     else => fail PictureError.at(spot, :misplaced_gate)
   }

@@ -90,10 +90,10 @@ test "after any move, the sentence tells every square of the ball's path" {
 }
 
 test "a ball that lies on a closed hatch is aground, even with water on both sides of the hatch" {
-  walls = picture.read_layout(pool).maze
+  maze = picture.read_layout(pool).maze
   state = State { ball: Spot { row: 2, column: 1 }, water: [1, 1], is_open: [false] }
-  expect resting_place(walls, state) == "aground in A"
-  expect resting_place(walls, State { ..state, is_open: [true] }) == "afloat in A"
+  expect resting_place(maze, state) == "aground in A"
+  expect resting_place(maze, State { ..state, is_open: [true] }) == "afloat in A"
 }
 
 test "after any move, a ball above the water is aground just if it's on something solid" {

@@ -121,17 +121,15 @@ test "water settles as the model says, in every maze" (
   gates: [Bool; 4],
   choice: u8,
 ) {
-  walls = designs.all[Int(choice) % designs.all.size].sketch.maze
-  is_open = gates[..walls.gates.size]
-  start = List.filled_by(
-    walls.chambers.size,
-    at => Int(amounts[at]) % (walls.chambers[at].capacity() + 1),
-  )
+  maze = designs.all[Int(choice) % designs.all.size].sketch.maze
+  is_open = gates[..maze.gates.size]
+  start =
+    List.filled_by(maze.chambers.size, at => Int(amounts[at]) % (maze.chambers[at].capacity() + 1))
 
   var pools = copy start
-  settle(walls, is_open, edit pools)
-  expect pools == water_model.settle(walls, is_open, start)
-  expect is_still(walls, is_open, start) == water_model.is_still(walls, is_open, start)
+  settle(maze, is_open, edit pools)
+  expect pools == water_model.settle(maze, is_open, start)
+  expect is_still(maze, is_open, start) == water_model.is_still(maze, is_open, start)
 }
 
 test "after any move, the water is where the model says" {

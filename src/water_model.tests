@@ -8,9 +8,9 @@ data Fraction { top: Int, bottom: Int }
 fn Fraction.is_below(self, other: Fraction) -> Bool { @top * other.bottom < other.top * @bottom }
 
 // The height of a chamber's surface in rows, or none if it can't hold that much.
-fn surface(walls: Maze, chamber: Size, buckets: Int) -> Fraction? {
+fn surface(maze: Maze, chamber: Size, buckets: Int) -> Fraction? {
   var left = buckets
-  for rows_below, row in walls.tiles.reversed() {
+  for rows_below, row in maze.tiles.reversed() {
     width = row.count(tile => tile == :room(chamber))
     if width > 0 and left <= width {
       return Fraction { top: rows_below * width + left, bottom: width }
@@ -24,7 +24,7 @@ fn surface(walls: Maze, chamber: Size, buckets: Int) -> Fraction? {
 
 // The chambers that a bucket at this height can get to, beginning in the last chamber of `route`.
 fn places(
-  walls: Maze,
+  maze: Maze,
   is_open: [Bool],
   pools: [Int],
   height: Fraction,
@@ -32,21 +32,21 @@ fn places(
 ) -> List<Size> {
   here = route[route.size - 1]
   var found: List<Size> = [here]
-  for number, gate in walls.gates {
+  for number, gate in maze.gates {
     there = if gate.first == here { gate.second } else { gate.first }
     if not is_open[number] or (gate.first != here and gate.second != here) or route.has(there) {
       continue
     }
 
     sill = Fraction {
-      top: walls.tiles.size - gate.spot.row - if gate.kind is :door { 1 } else { 0 },
+      top: maze.tiles.size - gate.spot.row - if gate.kind is :door { 1 } else { 0 },
       bottom: 1,
     }
 
     has_room_below_sill =
-      surface(walls, here, pools[here] + 1) is some(next) and not sill.is_below(next)
+      surface(maze, here, pools[here] + 1) is some(next) and not sill.is_below(next)
     if sill.is_below(height) and not has_room_below_sill {
-      found.extend(places(walls, is_open, pools, height, route + [there]))
+      found.extend(places(maze, is_open, pools, height, route + [there]))
     }
   }
 
@@ -56,12 +56,12 @@ fn places(
 data Run { from: Size, to: Size, height: Fraction, landing: Fraction }
 
 // Every way in which a bucket can get lower.
-fn runs(walls: Maze, is_open: [Bool], pools: [Int]) -> List<Run> {
+fn runs(maze: Maze, is_open: [Bool], pools: [Int]) -> List<Run> {
   var found = List<Run>()
   for from in 0..pools.size {
-    height = surface(walls, from, pools[from]) else panic("the water fits")
-    for to in places(walls, is_open, pools, height, [from]) {
-      landing = surface(walls, to, pools[to] + 1) else continue
+    height = surface(maze, from, pools[from]) else panic("the water fits")
+    for to in places(maze, is_open, pools, height, [from]) {
+      landing = surface(maze, to, pools[to] + 1) else continue
       if pools[from] > 0 and landing.is_below(height) {
         found.push(Run { from, to, height, landing })
       }
@@ -71,8 +71,8 @@ fn runs(walls: Maze, is_open: [Bool], pools: [Int]) -> List<Run> {
   found
 }
 
-pub fn is_still(walls: Maze, is_open: [Bool], pools: [Int]) -> Bool {
-  runs(walls, is_open, pools).is_empty()
+pub fn is_still(maze: Maze, is_open: [Bool], pools: [Int]) -> Bool {
+  runs(maze, is_open, pools).is_empty()
 }
 
 // The model may only choose between chambers in a way that the player has been told of.
@@ -82,10 +82,10 @@ fn choose(chambers: [Size]) -> Size {
   first
 }
 
-pub fn settle(walls: Maze, is_open: [Bool], start: [Int]) -> List<Int> {
+pub fn settle(maze: Maze, is_open: [Bool], start: [Int]) -> List<Int> {
   var pools = copy start
   loop {
-    possible = runs(walls, is_open, pools)
+    possible = runs(maze, is_open, pools)
     if possible.is_empty() { return pools }
 
     highest = possible.filter(run => not possible.any(other => run.height.is_below(other.height)))
@@ -99,13 +99,13 @@ pub fn settle(walls: Maze, is_open: [Bool], start: [Int]) -> List<Int> {
 }
 
 // The pump as README.md gives it, with no limit on how many buckets it moves.
-pub fn run_pump(walls: Maze, is_open: [Bool], pump: Pump, start: [Int]) -> List<Int> {
+pub fn run_pump(maze: Maze, is_open: [Bool], pump: Pump, start: [Int]) -> List<Int> {
   var pools = copy start
-  while pools[pump.from] > 0 and surface(walls, pump.to, pools[pump.to] + 1) is not none {
+  while pools[pump.from] > 0 and surface(maze, pump.to, pools[pump.to] + 1) is not none {
     var lifted = copy pools
     lifted[pump.from] -= 1
     lifted[pump.to] += 1
-    next = settle(walls, is_open, lifted)
+    next = settle(maze, is_open, lifted)
     if next == pools { break }
     pools = next
   }
