@@ -1,4 +1,4 @@
-import ./level { Level }
+import ./listing { Listing }
 import ./samples
 import ./session { Session }
 
@@ -49,7 +49,7 @@ test "the three mazes that come with the game pass, with a par of 7 or more" {
 
 // Plays the route that the check gave, and expects it to win in par after both a rise and a fall.
 fn expect_playable(sketch: Sketch, solved: Puzzle) {
-  var player = Session([Level(sketch.name, sketch.tip, solved)], 0), told = ""
+  var player = Session([Listing(sketch.name, sketch.tip, solved)], 0), told = ""
   for action in solved.route {
     expect player.answer("look").lines().all(line => line.char_count() <= 80)
     expect player.answer("hint").starts_with("Try `{command.spell(action)}`")

@@ -4,7 +4,7 @@ import system
 import terminal
 import ./checker
 import ./draw
-import ./level { Level }
+import ./listing { Listing }
 import ./maze_file { Mistake, Sketch }
 import ./session { Session }
 
@@ -27,8 +27,12 @@ fn main() -> u8 {
 
   first = options.maze else 1
   file = options.file else {
-    levels = level.built_in()
-    return if 1 <= first <= levels.size { play(levels, first - 1) } else { report_no_such_maze() }
+    listings = listing.built_in()
+    return if 1 <= first <= listings.size {
+      play(listings, first - 1)
+    } else {
+      report_no_such_maze()
+    }
   }
 
   sketches = read_sketches(file.path()) else return 2
@@ -78,22 +82,22 @@ fn check_mazes(sketches: [Sketch]) -> u8 {
 }
 
 // Returns none if any maze is refused, and reports each one that is.
-fn accept_mazes(sketches: [Sketch]) -> List<Level>? {
-  var levels = List<Level>()
+fn accept_mazes(sketches: [Sketch]) -> List<Listing>? {
+  var listings = List<Listing>()
   for index, sketch in sketches {
     verdict = checker.judge(sketch)
     if verdict is :passed(puzzle, _) {
-      levels.push(Level(sketch.name, sketch.tip, puzzle))
+      listings.push(Listing(sketch.name, sketch.tip, puzzle))
     } else {
       io.print_error(verdict.line(index, sketch.name))
     }
   }
 
-  if levels.size == sketches.size { levels } else { none }
+  if listings.size == sketches.size { listings } else { none }
 }
 
-fn play(take levels: List<Level>, index: Size) -> u8 {
-  var session = Session(levels, index, style()), input = io.stdin()
+fn play(take listings: List<Listing>, index: Size) -> u8 {
+  var session = Session(listings, index, style()), input = io.stdin()
   var answer = session.greeting()
   loop {
     io.write_stdout("{answer}\n") catch e { return report_lost_output(e) }

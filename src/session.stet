@@ -2,40 +2,44 @@
 import ./command { Word }
 import ./draw
 import ./game { Game }
-import ./level { Level }
+import ./listing { Listing }
 import ./moves { Action }
 import ./pages
 import ./story
 
 // `best` has the fewest moves in which each maze has been solved.
 pub type Session {
-  levels: List<Level>,
+  listings: List<Listing>,
   style: draw.Style,
   index: Size,
   game: Game,
   best: List<Size?>,
   pub readonly has_quit: Bool = false,
 }
-  claim @index < @levels.size and @levels[@index].begins_with(@game.puzzle.start.is_open)
+  claim @index < @listings.size and @listings[@index].begins_with(@game.puzzle.start.is_open)
 
 // The gates are as this maze begins, and no move is counted.
 spec fn Session.is_fresh(self) -> Bool {
-  @levels.get(@index) is some(level)
-    and level.begins_with(@game.state.is_open)
+  @listings.get(@index) is some(listing)
+    and listing.begins_with(@game.state.is_open)
     and @game.move_count() == 0
 }
 
-pub fn Session.new(take levels: List<Level>, index: Size, style: draw.Style = :plain) -> Session {
-  claim result.levels == levels and result.index == index and result.is_fresh()
+pub fn Session.new(
+  take listings: List<Listing>,
+  index: Size,
+  style: draw.Style = :plain,
+) -> Session {
+  claim result.listings == listings and result.index == index and result.is_fresh()
 
-  game = Game(levels[index].open())
-  Session { best: List.filled(levels.size, none), levels, style, index, game }
+  game = Game(listings[index].open())
+  Session { best: List.filled(listings.size, none), listings, style, index, game }
 }
 
 pub fn Session.greeting(self) -> Text { "{pages.welcome}\n{@introduction()}" }
 
 pub fn Session.answer(edit self, line: Str) -> Text {
-  claim @levels == old @levels
+  claim @listings == old @listings
   claim if command.parse(line) is some(:word(:restart)) { @index == old @index and @is_fresh() }
 
   match command.parse(line) else return "That isn't a command. Type `help` to see them." {
@@ -54,7 +58,7 @@ pub fn Session.answer(edit self, line: Str) -> Text {
     }
     :word(:hint) => @hint()
     :word(:look) => @introduction()
-    :word(:next) => if @index + 1 < @levels.size {
+    :word(:next) => if @index + 1 < @listings.size {
       @go_to(@index + 1)
     } else {
       "This is the last maze. Type `mazes` to see them all."
@@ -92,14 +96,14 @@ fn Session.play(edit self, action: Action) -> Text {
 
 fn Session.invitation(self) -> Text {
   if @best.all(score => score is not none) { return "You've solved every maze." }
-  if @index + 1 < @levels.size { "Type `next` to go on." } else { "Type `mazes` for the rest." }
+  if @index + 1 < @listings.size { "Type `next` to go on." } else { "Type `mazes` for the rest." }
 }
 
 fn Session.go_to(edit self, index: Size) -> Text {
-  claim if index < @levels.size { @index == index and @is_fresh() }
+  claim if index < @listings.size { @index == index and @is_fresh() }
 
-  if index >= @levels.size { return "The mazes go from 1 to {@levels.size}." }
-  @game = Game(@levels[index].open())
+  if index >= @listings.size { return "The mazes go from 1 to {@listings.size}." }
+  @game = Game(@listings[index].open())
   @index = index
   @introduction()
 }
@@ -111,19 +115,19 @@ fn Session.hint(self) -> Text {
 }
 
 fn Session.scorecard(self) -> Text {
-  number_width = "{@levels.size}".size
+  number_width = "{@listings.size}".size
   var par_width = 2
-  for level in @levels { par_width = max(par_width, "{level.par()}".size) }
+  for listing in @listings { par_width = max(par_width, "{listing.par()}".size) }
 
   List
-    .filled_by(@levels.size, index => {
-      level = @levels[index]
+    .filled_by(@listings.size, index => {
+      listing = @listings[index]
       pointer = if index == @index { ">" } else { " " }
       number = "{index + 1}".pad_start(number_width)
-      par = "{level.par()}".pad_start(par_width)
-      entry = "{pointer} {number}  {level.name.pad_end(18)} par {par}"
+      par = "{listing.par()}".pad_start(par_width)
+      entry = "{pointer} {number}  {listing.name.pad_end(18)} par {par}"
       if @best[index] is some(count) {
-        "{entry}   {story.tell_score(count, level.par())}"
+        "{entry}   {story.tell_score(count, listing.par())}"
       } else {
         entry
       }
@@ -131,12 +135,12 @@ fn Session.scorecard(self) -> Text {
     .join("\n")
 }
 
-fn Session.introduction(self) -> Text { @scene(@levels[@index].tip) }
+fn Session.introduction(self) -> Text { @scene(@listings[@index].tip) }
 
 // The whole maze, with any caption below it.
 fn Session.scene(self, caption: Str?) -> Text {
   maze = @game.puzzle.maze
-  title = "Maze {@index + 1} of {@levels.size}: {@levels[@index].name}"
+  title = "Maze {@index + 1} of {@listings.size}: {@listings[@index].name}"
   count = "Moves  {@game.move_count()}, par {@game.puzzle.par}"
   picture = draw.draw(maze, @game.state, @game.path, @style).join("\n")
   screen = "\n{title}\n{picture}\n{draw.gauges(maze, @game.state).join("\n")}\n{count}"

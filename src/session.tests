@@ -4,10 +4,10 @@ import ./designs
 import ./maze_file
 import ./samples
 
-fn level_from(file: Str) -> Level {
+fn listing_from(file: Str) -> Listing {
   sketch = maze_file.mazes_in(file)[0]
   :passed(solved, _) = checker.judge(sketch) else panic("{sketch.name} passes its check")
-  Level(sketch.name, sketch.tip, solved)
+  Listing(sketch.name, sketch.tip, solved)
 }
 
 table Typed | line: Str {
@@ -29,7 +29,7 @@ table Typed | line: Str {
 }
 
 test "help names every command" {
-  var player = Session(level.built_in(), 0)
+  var player = Session(listing.built_in(), 0)
   help = player.answer("help")
   expect Word.all.all(word => word is :help or help.contains(word.name))
   expect help.contains(each("open 1", "close 1", "pump A B", "maze 3"))
@@ -42,7 +42,7 @@ fn fits_the_screen(text: Str) -> Bool {
 
 test "following the hints solves every maze in par, on a screen of 80 by 24" {
   set_time_limit(120s)
-  var player = Session(level.built_in(), 0), last = ""
+  var player = Session(listing.built_in(), 0), last = ""
   for index, design in designs.all {
     _ = player.answer("maze {index + 1}")
     for made in 0..design.par {
@@ -73,7 +73,7 @@ test "whatever is typed, the screen shows one ball and all of the water" (
 ) {
   set_time_limit(120s)
   index = Int(choice) % designs.all.size
-  var player = Session(level.built_in(), index)
+  var player = Session(listing.built_in(), index)
   for typed in lines {
     _ = player.answer(typed.line)
     screen = player.answer("look")
@@ -91,7 +91,7 @@ test "whatever is typed, the screen counts just the moves that changed it and st
   lines: List<Typed>,
 ) {
   set_time_limit(120s)
-  var player = Session(level.built_in(), Int(choice) % designs.all.size)
+  var player = Session(listing.built_in(), Int(choice) % designs.all.size)
   var history: List<Text> = [water_and_gates(player.answer("look"))]
   for typed in lines {
     _ = player.answer(typed.line)
@@ -108,7 +108,7 @@ test "whatever is typed, the screen counts just the moves that changed it and st
 }
 
 test "going to a maze starts it afresh, and a blank line draws it again" {
-  var player = Session(level.built_in(), 0)
+  var player = Session(listing.built_in(), 0)
   fresh = player.answer("look")
   _ = player.answer("1")
   expect player.answer("") == player.answer("look") and player.answer("") != fresh
@@ -122,7 +122,7 @@ test "whatever was typed, a maze begins again with just its own listed gates ope
 ) {
   set_time_limit(120s)
   var player =
-    Session([samples.left_ajar, samples.level_pools, samples.old_friend].map(level_from), 0)
+    Session([samples.left_ajar, samples.level_pools, samples.old_friend].map(listing_from), 0)
   for (command, gates) in [
     ("restart", "1 closed   2 open   3 open"),
     ("maze 1", "1 closed   2 open   3 open"),
@@ -138,8 +138,8 @@ test "whatever was typed, a maze begins again with just its own listed gates ope
 
 test "in any list, pars line up on the right, as wide as the longest and never under two columns" {
   // Each maze comes with the width that its par needs.
-  short = (level_from(samples.old_friend), 2)
-  choices = [short, (level.built_in()[6], 2), (level_from(samples.teaspoon), 3)]
+  short = (listing_from(samples.old_friend), 2)
+  choices = [short, (listing.built_in()[6], 2), (listing_from(samples.teaspoon), 3)]
   listed = [choices[each(0..3)], short, choices[each(0..3)]]
   width = max(listed[0].1, listed[2].1)
   var player = Session(listed.map(choice => choice.0), 1)
