@@ -162,10 +162,10 @@ The message for a badly written file gives the line, and for a square the column
 is reported at the maze's name. So is a skipped letter or number, but only if the picture has no
 mistake that's reported at a square, such as a stray capital or a chamber with no letter.
 
-The three mazes above take 0.01 s to check. The worst of some 4,000 mazes in a search for slow ones,
-[test/slowest.txt](test/slowest.txt), took **3.9 s**, and a file of 50 of them (slow/fifty.sh) took
-**193 s** and 20 MB, on one core of a Xeon server. REVIEWS.md has a maze that was built to be slow,
-and takes up to twice as long. A slower one may exist. `--file` makes the same check first.
+Most checks are instant: the three mazes above take under 0.01 s. The slowest known is that of
+[test/slow-to-pass.txt](test/slow-to-pass.txt), which takes **3.8 s** on one core of an AMD EPYC
+server. A file of 50 copies takes **187 s** and 20 MB. A slower maze may exist. `--file` makes the
+same check before it plays.
 
 ## What's proved, checked and tested
 Proved, for any maze and any moves:
@@ -223,5 +223,5 @@ too. Files with random slips in them are either turned down or can be won in par
 are joined at random keep their mazes. Whichever square of a small picture is changed, a skip is
 reported only if no square is wrong. With each kind of argument before and after it, `--check` exits
 with 0 only if every file that's named has passed. test/play.sh plays each of the seven through the
-built program, and test/files.sh gives it the three, 50 joined files, test/slowest.txt, and files
+built program, and test/files.sh gives it the three, 50 joined files, two slow mazes, and files
 that never end.

@@ -50,6 +50,11 @@ cmp padded checked
 
 ends_with 101 --check "$shipped" > /dev/full
 
-# The slowest maze to check that's been found. slow/fifty.sh checks a whole file of them.
-ends_with 1 --check "$project/test/slowest.txt" > checked
-test "$(cat checked)" = '1 Slowest: refused, no way out'
+# The slowest mazes to check that are known: of those that pass, and of those that are refused.
+# slow/fifty.sh checks a whole file of each.
+ends_with 0 --check "$project/test/slow-to-pass.txt" > checked
+route='pump A B, pump B C, pump A B, pump B C, pump A B, pump B C, pump C A'
+test "$(cat checked)" = "1 Slow to Pass: par 7, 19968 positions, 0 lost: $route"
+
+ends_with 1 --check "$project/test/slow-to-refuse.txt" > checked
+test "$(cat checked)" = '1 Slow to Refuse: refused, no way out'
