@@ -27,10 +27,7 @@ These hold for maze files.
   up to a bucket apart.
 - Gates hold no water themselves. The ball can rest in an open one.
 
-### Playing
-- Undo takes a move off the count, and hints cost nothing.
-- Any maze can be played at any time. Scores aren't saved.
-- A blank line draws the maze again.
+### Ending
 - The end of the input ends the game with exit code 0, and input that can't be read ends it with 1.
 - The game and `--check` both end at once if they can't write, with exit code 101. If the reader of
   their output has gone, they end quietly with 141.

@@ -1,17 +1,20 @@
 # Let the Beach Ball Up
 
-A water level puzzle for the terminal. A beach ball is trapped in a maze of pool chambers, and you
-can't touch it. Open gates and pump water, so that it floats up slanted ceilings and rolls down
-slanted floors until it's out. There are seven mazes, with pars from 3 to 13, and you can
+This is a water level puzzle for the terminal. A beach ball is trapped in a maze of pool chambers,
+seen from the side, and you can't touch it. You open gates and pump water, so that it floats up
+slanted ceilings and rolls down slanted floors until it's out. The aim is to match par, which is the
+fewest moves that free the ball. There are seven mazes, with pars from 3 to 13, and you can
 [draw your own](#drawing-your-own-mazes).
 
-    stet build
-    tmp/main              # begins with the first maze
-    tmp/main --maze 4
-    tmp/main --file mazes/three-more.txt
+## Building and playing
+The game is written in Stet. Build it in this folder, and then start it in one of three ways:
 
-Type one command on each line: `open 1`, `close 1` or `pump C B`, or for short `1` and `cb`. There
-are also `undo`, `restart`, `hint`, `look`, `mazes`, `maze 3`, `next`, `rules`, `help` and `quit`.
+    stet build
+    tmp/main                              # begins with the first maze
+    tmp/main --maze 4                     # begins with the fourth
+    tmp/main --file mazes/three-more.txt  # plays the mazes in a file
+
+Type one command on each line. After each move, the game draws the maze and says what happened.
 Here is the first maze after `open 1`:
 
     ███████████████████████████████████████OUT███
@@ -32,6 +35,57 @@ Here is the first maze after `open 1`:
     Gate 1 opens. A loses 12 and B gains 12.
     The ball falls 2 and rolls 8 right. It's afloat in B.
 
+| In the picture | What it is |
+|-|-|
+| `(o)` | the ball |
+| `^` `v` `<` `>` | the path that the ball took in the last move |
+| `OUT` | a way out |
+| `███` | a wall |
+| `///` `\\\` | a slope |
+| `[1]` and `:1:` | gate 1 when it's closed, and when it's open |
+| `A`, `B`, `C` | the names of the chambers |
+| `~~~` and `___` | a full row of water, and a partly filled one |
+
+Below the picture, `B 12/30` says that chamber B has 12 buckets of water, and can hold 30.
+
+| Command | What it does |
+|-|-|
+| `open 1`, `close 1` | Opens or closes gate 1. Just `1` does whichever is possible. |
+| `pump C B` | Runs the pump from C to B, if the maze has one. `cb` is short for it. |
+| `undo` | Takes back the last move, and takes it off the count. |
+| `restart` | Begins the maze again. |
+| `hint` | Gives the next move of a shortest way out, or says that there's none. It costs nothing. |
+| `look` | Draws the maze again, as a blank line does. |
+| `mazes` | Lists the mazes, with their pars and your best scores. Scores aren't saved. |
+| `maze 3`, `next` | Starts maze 3, or the next one, afresh. You can play any maze at any time. |
+| `rules` | Explains the picture, and how the water and the ball move. |
+| `help` | Lists the commands. |
+| `quit` | Ends the game. |
+
+To win the first maze, open the gate, close it behind the ball, and pump C into B. This types those
+three moves for you, and shows the last screen:
+
+    $ printf 'open 1\nclose 1\npump C B\n' | tmp/main | tail -n 19
+    Maze 1 of 7: The Shallow End
+    ███████████████████████████████████████(o)███
+    ███ C                         ██████///~^~███
+    ███                           ███///~>~~^~███
+    ██████████████████████████████///~>~~^~~B~███
+    ███ A          ███████████████~>~~^~~~~~~~███
+    ███\\\\\\      ███████████████~^~~~~~~~~~~███
+    █████████                  [1]~^~~~~~~~~~~███
+    █████████\\\\\\\\\\\\\\\\\\\\\~~~~~~~~~~~~███
+    ██████████████████████████████~~~~~~~~~~~~███
+    ██████████████████████████████~~~~~~~~~~~~███
+    █████████████████████████████████████████████
+    Water  A 0/12   B 30/30   C 0/18
+    Gates  1 closed
+    Pumps  C to B
+    Moves  3, par 3
+    The pump runs. B gains 18 and C loses 18.
+    The ball rises 6 and rolls 3 right. It's out.
+    The ball is free in 3 moves, right on par! Type `next` to go on.
+
 ## The rules
 - **Water.** A square holds one bucket, and a chamber fills from the bottom up. While any bucket can
   get lower through open gates, the highest such bucket runs to the lowest place that it can reach.
@@ -39,11 +93,11 @@ Here is the first maze after `open 1`:
   In a tie, the chamber with the first letter gives or gets it.
 - **Pumps** run one way, a bucket at a time, and the water settles after each. A pump stops when its
   source is dry, when its target is full, or when a bucket runs straight back through open gates.
+  In case the water goes round and round, it never moves more buckets in one go than the maze has.
 - **The ball** moves once the water has settled. It rises if it's in a full row (`~~~`), and
   otherwise falls until it lands or floats. A slope sends a rising ball to its high side, and a
   falling ball to its low side. Where two slopes face each other, it stops in the notch. In a gate,
   it's dry unless there's water right up to both sides, and a dry ball stops beside a full row.
-- **Par** is the fewest moves that free the ball.
 
 ## Drawing your own mazes
 A maze file is plain text, with 1 to 50 mazes. [mazes/three-more.txt](mazes/three-more.txt) has
@@ -168,7 +222,7 @@ server. A file of 50 copies takes **187 s** and 20 MB. A slower maze may exist. 
 same check before it plays.
 
 ## What's proved, checked and tested
-Proved, for any maze and any moves:
+The following is proved, for any maze and any moves.
 - **Water.** The total never changes, and no chamber holds more than fits. Settling always ends, and
   gives just what the rule above does, bucket by bucket. Afterward no bucket can get lower by any
   route, however many filled chambers it crosses. Settling never leaves more water above any height
@@ -191,16 +245,16 @@ Proved, for any maze and any moves:
 - **The check** of a maze from a file always ends. Its test for water at rest only fails if some
   gate begins open and some bucket could get lower.
 - **Beginning.** At the start, after `restart` and on going to a maze, the count is 0, and the same
-  gates are open as when that maze was checked. In the seven, they're all closed. That the water and
-  the ball go back to their places too is only tested.
+  gates are open as when that maze was checked. In the seven, they're all closed, or the game won't
+  build. That the water and the ball go back to their places too is only tested.
 
-Checked before any maze is played, whether it's built in or from a file: the water begins at rest,
-and so does the ball, under water. The maze can be solved in par and no fewer, and there's no escape
-without a rise, and none without a fall. It's proved that a maze which passes has all of that, with
-just the water and the open gates that it was given, and that its route frees the ball in par. That
-the seven and the three in mazes/ do pass is tested.
+Every maze is checked before it's played, whether it's built in or from a file. The water begins at
+rest, and so does the ball, under water. The maze can be solved in par and no fewer, and there's no
+escape without a rise, and none without a fall. It's proved that a maze which passes has all of
+that, with just the water and the open gates that it was given, and that its route frees the ball in
+par. That the seven and the three in mazes/ do pass is tested.
 
-Where the proofs stop:
+The proofs have limits.
 - They begin with a maze's squares, gates and water levels. Reading those from its picture or its
   file is only tested, as are reading the `open:` line and that the reading ends.
 - It's only tested that a good maze passes the check, and that a refusal gives the right reason and
@@ -214,14 +268,12 @@ Where the proofs stop:
   in each direction. Their order and words are only tested.
 - They say nothing of a call that panics, or of how long a check takes.
 
-The tests make every move that can be made in the seven mazes, about 106,000 in all, and in the
-three in mazes/ and 125 that are drawn at random, with ways out on every edge, and some with gates
-that begin open. None panics, the water always agrees with a slow model whose pumps have no limit,
-and the arrows and the sentence about the ball agree with its path. Whatever stops the ball or
-breaks a tie is named in `rules`. The counts and the choice of route are compared with slow models
-too. Files with random slips in them are either turned down or can be won in par. Good files that
-are joined at random keep their mazes. Whichever square of a small picture is changed, a skip is
-reported only if no square is wrong. With each kind of argument before and after it, `--check` exits
-with 0 only if every file that's named has passed. test/play.sh plays each of the seven through the
-built program, and test/files.sh gives it the three, 50 joined files, two slow mazes, and files
-that never end.
+The tests make every possible move in the ten mazes that come with the game, and in 125 random ones.
+They compare the water with a slow model whose pumps have no limit, and what's drawn and said with
+the ball's path. Others play whole games, and try wrong options and badly written files.
+
+## Working on the code
+`stet prove` checks the proofs, and `stet test --scripts` runs the tests. A module's tests are
+beside it in src/. Those of the whole game are in src/end_to_end/, by subject, and the scripts in
+test/ and slow/ run the built program. Run slow/fifty.sh by hand, since it takes minutes. The seven
+mazes are maze files in src/designs/, which src/designs.stet lists with their pars.

@@ -17,6 +17,14 @@ END
 test "$(grep -c 'right on par!' played)" = 7
 tail -n 1 played | grep -q "You've solved every maze."
 
+# README.md's example, which wins the first maze, prints just what's shown below it.
+sed -n '/^    \$ printf/,/^$/s/^    //p' "$(dirname "$0")/../README.md" > example
+mkdir tmp
+ln -s "$PROGRAM" tmp/main
+head -n 1 example | cut -c 3- | sh > played
+tail -n +2 example | cmp - played
+grep -q 'right on par!' played
+
 # An answer arrives while the input is still open.
 mkfifo typed shown
 "$PROGRAM" < typed > shown &
